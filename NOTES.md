@@ -1,0 +1,14 @@
+# Notes
+
+## Open questions
+- **Whose figure is "the foreground time saved"?** A regulator can't see the foreground, so it could only guess. The simulated kernel measures it instead, by running the same workload with and without regulation. It's one figure for a run, not one for each verdict, and it's negative if regulation did harm.
+- **What if the task itself becomes slower for good?** From its reports alone, that looks just like contention that never ends. After 8 hours of pauses with no verdict of normal pace, the regulator learns the pace afresh. A caller can change that time, or turn it off.
+
+## Rules that must always hold
+1. A task is never suspended on the strength of one slow report.
+2. Time spent suspended never counts as slow progress.
+3. Pauses double exactly up to the chosen ceiling, and return to the minimum after a verdict of normal pace.
+4. Every verdict comes with the evidence that justifies it, and no report is evidence twice.
+5. The reports that got a task suspended are never learned as its normal pace.
+6. Regulation only delays background work: none is lost, and a task that's left alone at a steady pace is never suspended.
+7. The foreground time saved is the true difference between the same work with and without regulation.
