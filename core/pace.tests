@@ -1,0 +1,42 @@
+fn calibrated(pace: Pace) -> Learner {
+  var learner = Learner.new()
+  for _ in 0..calibration_reports { learner.observe(pace) }
+  learner
+}
+
+test "the first pace is the median of the first nine reports" (samples: [u16; 9]) {
+  var learner = Learner.new()
+  for sample in samples {
+    expect learner.pace() is none
+    learner.observe(F64(sample))
+  }
+
+  expect learner.pace() == F64(samples.sorted()[4])
+}
+
+test "one wild report moves the pace by only 1/64" {
+  (sample, expected) = each((1e12, 65.0), (1e-12, 63.0))
+  var learner = calibrated(64.0)
+  learner.observe(sample)
+  expect learner.pace() == 64.0
+  learner.accept()
+  expect learner.pace() == expected
+}
+
+test "rejected reports leave no trace" {
+  var learner = calibrated(64.0)
+  for _ in 0..5 { learner.observe(200.0) }
+  learner.reject()
+  learner.accept()
+  expect learner.pace() == 64.0
+}
+
+test "a pace that was learned under contention gives way to the true one" {
+  var learner = calibrated(300.0)
+  for _ in 0..50 {
+    for _ in 0..3 { learner.observe(100.0) }
+    learner.accept()
+  }
+
+  expect learner.pace() is some(pace) and (pace - 100.0).abs() < 0.01
+}
