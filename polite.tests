@@ -1,0 +1,134 @@
+// A regulated task and its clock.
+type Task { regulator: Regulator, now: MonotonicTime }
+
+fn new_task(rules: Policy = Policy {}) -> Task {
+  now = MonotonicTime.distant_past()
+  Task { regulator: Regulator.new(now, rules), now }
+}
+
+// Returns a task that has learned a pace of 10 ms for a unit.
+fn calibrated_task(rules: Policy = Policy {}) -> Task {
+  var task = new_task(rules)
+  for _ in 0..9 { expect task.work_for(10ms) is none }
+  task
+}
+
+fn Task.work_for(edit self, time: Duration, work: Size = 1) -> Verdict? {
+  @now += time
+  @regulator.report(work, @now)
+}
+
+fn Task.resume_after(edit self, wait: Duration) {
+  @now += wait
+  @regulator.resume(@now)
+}
+
+// Works until there's a verdict, and sits out any pause.
+fn Task.next_verdict(edit self, time_each: Duration) -> Verdict {
+  loop {
+    verdict = @work_for(time_each) else continue
+    if verdict.decision is :suspend(pause) { @resume_after(pause) }
+    return verdict
+  }
+}
+
+fn Task.decisions(edit self, count: Size, time_each: Duration) -> List<Decision> {
+  List.filled_by(count, _ => @next_verdict(time_each).decision)
+}
+
+test "five slow reports suspend a task, and are its evidence" {
+  var task = calibrated_task()
+  expect task.next_verdict(30ms) == Verdict {
+    decision: :suspend(1s),
+    evidence: Evidence {
+      slow_reports: 5,
+      normal_reports: 0,
+      chance: 1.0 / 32.0,
+      expected_pace: 10_000.0,
+      observed_pace: 30_000.0,
+      running_time: 150ms,
+    },
+  }
+}
+
+test "one slow report suspends nothing, however slow it is and whenever it comes" {
+  var task = new_task(Policy { slow_level: each(0.05, 0.499) })
+  position = each(0..20)
+  for index in 0..60 {
+    _ = task.work_for(if index == position { 1000h } else { 10ms })
+    expect task.regulator.suspended_until() is none
+  }
+}
+
+test "a report is slow only if it's beyond the tolerance" {
+  var task = calibrated_task()
+  expect task.next_verdict(12_001us).decision == :suspend(1s)
+  expect task.next_verdict(12ms).decision == :normal
+}
+
+test "pauses double up to the ceiling, and a normal verdict takes them back to the minimum" {
+  var task = calibrated_task(Policy { min_pause: 3s, max_pause: 20s })
+  expect task.decisions(5, 30ms) == [3s, 6s, 12s, 20s, 20s].map(pause => Decision.suspend(pause))
+  expect task.decisions(1, 10ms) == [:normal]
+  expect task.decisions(2, 30ms) == [:suspend(3s), :suspend(6s)]
+}
+
+test "an inconclusive test changes neither the next pause nor the pace" {
+  var task = calibrated_task()
+  _ = task.next_verdict(30ms)
+  for n in 0..31 {
+    expect task.work_for(if n % 2 == 0 { 30ms } else { 10ms }) is none
+  }
+
+  expect task.work_for(10ms)?.decision == :inconclusive
+  expect task.regulator.next_pause == 2s and task.regulator.pace() == 10_000.0
+}
+
+test "contention isn't learned as the normal pace" {
+  var task = calibrated_task()
+  _ = task.decisions(100, 30ms)
+  expect task.regulator.pace() == 10_000.0
+}
+
+test "neither a pause nor waking late from it counts as running time" {
+  var task = calibrated_task()
+  for _ in 0..5 { _ = task.work_for(30ms) }
+  task.resume_after(each(1s, 24h))
+  verdict = task.next_verdict(10ms)
+  expect verdict.evidence.slow_reports == 0 and verdict.evidence.running_time == 30ms
+}
+
+test "a suspension in the middle of a unit leaves out the wait, and keeps the time before it" {
+  var task = calibrated_task()
+  task.now += 4ms
+  task.regulator.suspend(task.now)
+  task.resume_after(1h)
+  _ = task.work_for(6ms)
+  verdict = task.next_verdict(10ms)
+  expect verdict.evidence.slow_reports == 0 and verdict.evidence.running_time == 30ms
+}
+
+test "reports with no work or no time are merged into the next" {
+  var task = calibrated_task()
+  for (time, work) in [(9ms, 0), (1ms, 1), (0s, 3), (40ms, 1)] {
+    expect task.work_for(time, work) is none
+  }
+
+  evidence = task.next_verdict(10ms).evidence
+  expect evidence.normal_reports == 3 and evidence.slow_reports == 0
+  expect evidence.running_time == 60ms and evidence.observed_pace == 10_000.0
+}
+
+test "calls out of order are refused, and change nothing" {
+  var task = calibrated_task()
+  expect task.regulator.resume(task.now) fails :not_suspended
+  for _ in 0..5 { _ = task.work_for(30ms) }
+  task.regulator.suspend(task.now)
+  before = task.regulator
+  expect task.regulator.report(1, task.now + 2s) fails :suspended
+  expect task.regulator.resume(task.now + 999ms) fails :pause_not_over
+  expect task.regulator.report(1, task.now - 1us) fails :clock_went_back
+  expect task.regulator.suspend(task.now - 1us) fails :clock_went_back
+  expect task.regulator.resume(task.now - 1us) fails :clock_went_back
+  expect task.regulator == before
+}
