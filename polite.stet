@@ -36,8 +36,9 @@ pub data Evidence {
   normal_reports: Int,
   // The chance that a fair coin would put the larger of those counts so far ahead.
   chance: F64,
-  // The learned pace that each report was compared with.
+  // The learned pace, and the pace beyond which a report counted as slow.
   expected_pace: Pace,
+  slow_above: Pace,
   // Their running time divided by their work.
   observed_pace: Pace,
   running_time: Duration,
@@ -88,8 +89,8 @@ pub fn Regulator.new(now: MonotonicTime, rules: Policy = Policy {}) -> Regulator
   }
 }
 
-// Returns the uncontended pace, or none until it has been learned from the first nine reports.
-pub fn Regulator.pace(self) -> Pace? { @learner.pace() }
+// Returns the uncontended pace, or none until it has been learned from the first 31 reports.
+pub fn Regulator.pace(self) -> Pace? { @learner.baseline()?.pace }
 
 // Returns the earliest time at which the task may be resumed, or none if it's running.
 pub fn Regulator.suspended_until(self) -> MonotonicTime? { @stopwatch.stopped_until }
@@ -109,12 +110,13 @@ pub fn Regulator.report(edit self, work: Size, now: MonotonicTime) -> Verdict? f
   units = replace(edit @untimed_work, 0.0)
   running_time = @stopwatch.lap()
   sample = F64(running_time.micros()) / units
-  known_pace = @learner.pace()
+  known = @learner.baseline()
   @learner.observe(sample)
-  expected = try known_pace
+  baseline = try known
+  slow_above = baseline.slow_above(@policy.tolerance_percent)
 
   var trial = @trial
-  trial.tally.add(is_slow(sample, expected, @policy.tolerance_percent))
+  trial.tally.add(sample > slow_above)
   trial.work += units
   trial.running_time += running_time
   finding = trial.tally.finding(@policy.slow_level, @policy.normal_level) else {
@@ -123,7 +125,7 @@ pub fn Regulator.report(edit self, work: Size, now: MonotonicTime) -> Verdict? f
   }
 
   @trial = Trial {}
-  Verdict { decision: @act_on(finding), evidence: trial.evidence(expected) }
+  Verdict { decision: @act_on(finding), evidence: trial.evidence(baseline.pace, slow_above) }
 }
 
 // Says that the task has stopped for a reason of its own or the kernel's, such as having nothing to
@@ -168,16 +170,13 @@ fn Regulator.act_on(edit self, finding: sign_test.Finding) -> Decision {
   }
 }
 
-fn is_slow(sample: Pace, expected: Pace, tolerance_percent: Int) -> Bool {
-  sample * 100.0 > expected * (100.0 + F64(tolerance_percent))
-}
-
-fn Trial.evidence(self, expected_pace: Pace) -> Evidence {
+fn Trial.evidence(self, expected_pace: Pace, slow_above: Pace) -> Evidence {
   Evidence {
     slow_reports: @tally.slow,
     normal_reports: @tally.normal,
     chance: @tally.chance(),
     expected_pace,
+    slow_above,
     observed_pace: F64(@running_time.micros()) / @work,
     running_time: @running_time,
   }

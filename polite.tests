@@ -1,3 +1,5 @@
+import random
+
 // A regulated task and its clock.
 type Task { regulator: Regulator, now: MonotonicTime }
 
@@ -9,7 +11,7 @@ fn new_task(rules: Policy = Policy {}) -> Task {
 // Returns a task that has learned a pace of 10 ms for a unit.
 fn calibrated_task(rules: Policy = Policy {}) -> Task {
   var task = new_task(rules)
-  for _ in 0..9 { expect task.work_for(10ms) is none }
+  for _ in 0..31 { expect task.work_for(10ms) is none }
   task
 }
 
@@ -45,6 +47,7 @@ test "five slow reports suspend a task, and are its evidence" {
       normal_reports: 0,
       chance: 1.0 / 32.0,
       expected_pace: 10_000.0,
+      slow_above: 12_000.0,
       observed_pace: 30_000.0,
       running_time: 150ms,
     },
@@ -53,8 +56,8 @@ test "five slow reports suspend a task, and are its evidence" {
 
 test "one slow report suspends nothing, however slow it is and whenever it comes" {
   var task = new_task(Policy { slow_level: each(0.05, 0.499) })
-  position = each(0..20)
-  for index in 0..60 {
+  position = each(0..40)
+  for index in 0..80 {
     _ = task.work_for(if index == position { 1000h } else { 10ms })
     expect task.regulator.suspended_until() is none
   }
@@ -131,4 +134,44 @@ test "calls out of order are refused, and change nothing" {
   expect task.regulator.suspend(task.now - 1us) fails :clock_went_back
   expect task.regulator.resume(task.now - 1us) fails :clock_went_back
   expect task.regulator == before
+}
+
+type Noise = even | log_normal | exponential
+
+// Each kind has a median of 1.
+fn Noise.draw(self, edit rng: random.Rng) -> F64 {
+  match self {
+    :even => 0.5 + rng.float()
+    :log_normal => (0.5 * rng.normal()).exp()
+    :exponential => -(1.0 - rng.float()).ln() / F64(2).ln()
+  }
+}
+
+// Returns the percentage of 200 verdicts that suspend the task.
+fn Task.percent_suspended(edit self, median: Duration, noise: Noise, edit rng: random.Rng) -> Int {
+  var verdicts = 0, suspensions = 0
+  while verdicts < 200 {
+    time = Duration.from_float_seconds(median.float_seconds() * noise.draw(edit rng))
+    verdict = @work_for(time else panic("a draw is finite")) else continue
+    verdicts += 1
+    if verdict.decision is :suspend(pause) {
+      suspensions += 1
+      @resume_after(pause)
+    }
+  }
+
+  suspensions / 2
+}
+
+test "an erratic task is seldom suspended when it's alone, and usually when it's crowded" {
+  noise = each(Noise.all)
+  var alone = 0, crowded = 0
+  for seed in 0..50 {
+    var task = new_task(), rng = random.new(seed)
+    alone += task.percent_suspended(10ms, noise, edit rng)
+    crowded += task.percent_suspended(100ms, noise, edit rng)
+  }
+
+  expect alone / 50 <= 2
+  expect crowded / 50 >= 90
 }

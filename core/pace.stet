@@ -6,62 +6,95 @@
 // The microseconds of running time that one unit of work takes, so a larger pace is slower.
 pub type Pace = F64
 
-pub const calibration_reports = 9
+// With 9, one erratic task in a hundred began with a baseline so quick that it was always
+// suspended.
+pub const calibration_reports = 31
 
-// A report pulls the estimate an eighth of the way toward itself, and counts as at most an eighth
-// away from it.
+// A report pulls the pace an eighth of the way toward itself, and counts as at most an eighth away
+// from it.
 const gain = 0.125
 const reach = 0.125
 
-type Calibration { sorted: [Pace; calibration_reports], size: u8 } where size < calibration_reports
+// The scatter is a running mean of three times each report's shortfall from the pace. That puts
+// three quarters or more of a task's own reports inside it, for the usual kinds of noise.
+const scatter_gain = 1.0 / 64.0
+const scatter_per_shortfall = 3.0
 
-// `pull` is the change that the reports on trial would make. It waits for their verdict, so that
-// they're all judged against the same pace, and so that contention isn't learned.
-type Estimate { pace: Pace, pull: F64 = 0.0 }
+// The same scatter is about this many times the shortfall of the first quartile.
+const scatter_per_quartile = 1.5
 
-type Stage = calibrating(Calibration) | tracking(Estimate)
+pub data Baseline {
+  pace: Pace,
+  // How much slower than its pace the task often is by itself, as a fraction of the pace. It's
+  // learned from the quick reports alone, since contention can't have caused those.
+  scatter: F64,
+}
+
+// Returns the slowest pace that still counts as normal. Without the scatter, an erratic task would
+// fail tests by chance. Only its quicker reports would then be learned, and it would fail more.
+pub fn Baseline.slow_above(self, tolerance_percent: Int) -> Pace {
+  @pace + max(@pace * F64(tolerance_percent) / 100.0, @pace * @scatter)
+}
+
+// An F32 is precise enough for a first estimate, and halves the record.
+type Calibration { sorted: [F32; calibration_reports], size: u8 } where size < calibration_reports
+
+// `proposed` includes the reports that are on trial. It waits for their verdict, so that they're
+// all judged against the same baseline, and so that contention isn't learned.
+type Tracking { accepted: Baseline, proposed: Baseline }
+
+type Stage = calibrating(Calibration) | tracking(Tracking)
 
 pub type Learner { stage: Stage }
 
 pub fn Learner.new() -> Learner {
-  Learner { stage: :calibrating(Calibration { sorted: [0.0; calibration_reports], size: 0 }) }
+  Learner { stage: :calibrating(Calibration { sorted: [F32(0); calibration_reports], size: 0 }) }
+}
+
+pub fn Learner.starting_from(baseline: Baseline) -> Learner {
+  Learner { stage: :tracking(Tracking { accepted: baseline, proposed: baseline }) }
 }
 
 // Returns none until the first few reports are in.
-pub fn Learner.pace(self) -> Pace? {
+pub fn Learner.baseline(self) -> Baseline? {
   match @stage {
     :calibrating(_) => none
-    :tracking(estimate) => estimate.pace
+    :tracking(tracking) => tracking.accepted
   }
 }
 
 pub fn Learner.observe(edit self, sample: Pace) {
-  claim if (old self).pace() is not none { identical(@pace(), (old self).pace()) }
+  claim if (old self).baseline() is not none { identical(@baseline(), (old self).baseline()) }
 
-  if edit @stage is :tracking(estimate) {
-    limit = estimate.pace * reach
-    estimate.pull += max(-limit, min(sample - estimate.pace, limit)) * gain
-  } else if edit @stage is :calibrating(calibration) and calibration.add(sample) is some(median) {
-    @stage = :tracking(Estimate { pace: median })
+  if edit @stage is :tracking(tracking) {
+    tracking.add(sample)
+  } else if edit @stage is :calibrating(calibration)
+      and calibration.add(F32(sample)) is some(first) {
+    self = Learner.starting_from(first)
   }
 }
 
 // Learns from the reports since the last verdict.
 pub fn Learner.accept(edit self) {
-  if edit @stage is :tracking(estimate) {
-    estimate = Estimate { pace: estimate.pace + estimate.pull }
-  }
+  if edit @stage is :tracking(tracking) { tracking.accepted = tracking.proposed }
 }
 
 // Forgets the reports since the last verdict.
 pub fn Learner.reject(edit self) {
-  claim identical(@pace(), (old self).pace())
+  claim identical(@baseline(), (old self).baseline())
 
-  if edit @stage is :tracking(estimate) { estimate.pull = 0.0 }
+  if edit @stage is :tracking(tracking) { tracking.proposed = tracking.accepted }
 }
 
-// Returns the median if this was the last sample needed.
-fn Calibration.add(edit self, sample: Pace) -> Pace? {
+fn Tracking.add(edit self, sample: Pace) {
+  excess = sample / @accepted.pace - 1.0
+  @proposed.pace += @accepted.pace * max(-reach, min(excess, reach)) * gain
+  @proposed.scatter += (max(-excess, 0.0) * scatter_per_shortfall - @accepted.scatter)
+    * scatter_gain
+}
+
+// Returns the first baseline if this was the last sample needed.
+fn Calibration.add(edit self, sample: F32) -> Baseline? {
   var at = Int(@size)
   while at > 0 and @sorted[at - 1] > sample {
     @sorted[at] = @sorted[at - 1]
@@ -69,7 +102,12 @@ fn Calibration.add(edit self, sample: Pace) -> Pace? {
   }
 
   @sorted[at] = sample
-  if @size + 1 == calibration_reports { return @sorted[calibration_reports / 2] }
-  @size += 1
-  none
+  if @size + 1 < calibration_reports {
+    @size += 1
+    return none
+  }
+
+  median = F64(@sorted[calibration_reports / 2])
+  quartile = F64(@sorted[calibration_reports / 4])
+  Baseline { pace: median, scatter: (1.0 - quartile / median) * scatter_per_quartile }
 }

@@ -4,23 +4,23 @@ fn calibrated(pace: Pace) -> Learner {
   learner
 }
 
-test "the first pace is the median of the first nine reports" (samples: [u16; 9]) {
+test "the first pace is the median of the first 31 reports" (samples: [u16; 31]) {
   var learner = Learner.new()
   for sample in samples {
-    expect learner.pace() is none
+    expect learner.baseline() is none
     learner.observe(F64(sample))
   }
 
-  expect learner.pace() == F64(samples.sorted()[4])
+  expect learner.baseline()?.pace == F64(samples.sorted()[15])
 }
 
 test "one wild report moves the pace by only 1/64" {
   (sample, expected) = each((1e12, 65.0), (1e-12, 63.0))
   var learner = calibrated(64.0)
   learner.observe(sample)
-  expect learner.pace() == 64.0
+  expect learner.baseline()?.pace == 64.0
   learner.accept()
-  expect learner.pace() == expected
+  expect learner.baseline()?.pace == expected
 }
 
 test "rejected reports leave no trace" {
@@ -28,7 +28,7 @@ test "rejected reports leave no trace" {
   for _ in 0..5 { learner.observe(200.0) }
   learner.reject()
   learner.accept()
-  expect learner.pace() == 64.0
+  expect learner.baseline()?.pace == 64.0
 }
 
 test "a pace that was learned under contention gives way to the true one" {
@@ -38,5 +38,16 @@ test "a pace that was learned under contention gives way to the true one" {
     learner.accept()
   }
 
-  expect learner.pace() is some(pace) and (pace - 100.0).abs() < 0.01
+  expect learner.baseline()?.pace is some(pace) and (pace - 100.0).abs() < 0.01
 }
+
+test "the scatter comes from quick reports, and not from slow ones" {
+  (sample, expected) = each((32.0, 1.5 / 64.0), (640.0, 0.0))
+  var learner = calibrated(64.0)
+  learner.observe(sample)
+  learner.accept()
+  expect learner.baseline()?.scatter == expected
+}
+
+expect Baseline { pace: 100.0, scatter: 0.125 }.slow_above(20) == 120.0
+expect Baseline { pace: 100.0, scatter: 0.5 }.slow_above(20) == 150.0

@@ -1,13 +1,15 @@
 // The choices that a caller makes about how a task is regulated.
 import ./sign_test { Significance }
 
-pub type Percent = Int where it >= 0
+// With no tolerance at all, rounding could make every report of a steady task slow.
+pub type Percent = Int where it >= 1
 
 pub data Policy {
   // The first pause, which doubles with each slow verdict until it reaches the ceiling.
   min_pause: Duration = 1s,
   max_pause: Duration = 64s,
   // A report is slow if its work took more than this much longer than the learned pace predicts.
+  // The regulator allows more for a task whose own pace varies by more.
   tolerance_percent: Percent = 20,
   // The sign test's levels. By default, five slow reports in a row suspend a task, and three normal
   // ones clear it.
