@@ -21,6 +21,7 @@ pub type Policy = policy.Policy
 
 // The microseconds of running time that one unit of work takes, so a larger pace is slower.
 pub type Pace = pace.Pace
+pub type Baseline = pace.Baseline
 
 pub type Decision =
   // The task is slow. Stop it for this long, and then call `resume`.
@@ -60,6 +61,14 @@ Refusal is Shown {
   }
 }
 
+pub data InvalidBaseline {}
+
+InvalidBaseline is Shown {
+  fn text(self) -> Text {
+    "a baseline needs a finite pace above 0, and a finite scatter of 0 or more"
+  }
+}
+
 // The reports since the last verdict. Work is an F64 so that no total of it can overflow.
 type Trial { tally: Tally = Tally {}, work: F64 = 0.0, running_time: Duration = 0s }
 
@@ -68,6 +77,7 @@ pub type Regulator {
   pub readonly policy: Policy,
   // How long the next slow verdict will suspend the task for.
   pub readonly next_pause: Duration,
+  paused_since_normal: Duration,
   learner: Learner,
   stopwatch: Stopwatch,
   // Work that was reported before any running time had passed.
@@ -82,6 +92,7 @@ pub fn Regulator.new(now: MonotonicTime, rules: Policy = Policy {}) -> Regulator
   Regulator {
     policy: rules,
     next_pause: rules.min_pause,
+    paused_since_normal: 0s,
     learner: Learner.new(),
     stopwatch: Stopwatch.new(now),
     untimed_work: 0.0,
@@ -89,8 +100,20 @@ pub fn Regulator.new(now: MonotonicTime, rules: Policy = Policy {}) -> Regulator
   }
 }
 
+// Starts from the baseline of an earlier run. That protects the foreground from the first report,
+// and keeps a task that starts at a busy time from taking a crowded pace for its own.
+pub fn Regulator.with_baseline(
+  now: MonotonicTime,
+  baseline: Baseline,
+  rules: Policy = Policy {},
+) -> Regulator fails InvalidBaseline {
+  if not baseline.is_valid() { fail InvalidBaseline {} }
+
+  Regulator { ..Regulator.new(now, rules), learner: Learner.starting_from(baseline) }
+}
+
 // Returns the uncontended pace, or none until it has been learned from the first 31 reports.
-pub fn Regulator.pace(self) -> Pace? { @learner.baseline()?.pace }
+pub fn Regulator.baseline(self) -> Baseline? { @learner.baseline() }
 
 // Returns the earliest time at which the task may be resumed, or none if it's running.
 pub fn Regulator.suspended_until(self) -> MonotonicTime? { @stopwatch.stopped_until }
@@ -149,6 +172,14 @@ pub fn Regulator.resume(edit self, now: MonotonicTime) fails Refusal {
   @stopwatch.start()
 }
 
+// Forgets the pace, and the reports that were compared with it. Call this when the task moves on to
+// work that has a different cost. It doesn't end a pause, or change the next one.
+pub fn Regulator.relearn(edit self) {
+  @learner = Learner.new()
+  @trial = Trial {}
+  @paused_since_normal = 0s
+}
+
 fn Regulator.act_on(edit self, finding: sign_test.Finding) -> Decision {
   match finding {
     :slow => {
@@ -156,10 +187,13 @@ fn Regulator.act_on(edit self, finding: sign_test.Finding) -> Decision {
       @next_pause = min(pause * 2, @policy.max_pause)
       @stopwatch.stop(pause)
       @learner.reject()
+      @paused_since_normal += pause
+      if @policy.relearn_after is some(limit) and @paused_since_normal >= limit { @relearn() }
       :suspend(pause)
     }
     :normal => {
       @next_pause = @policy.min_pause
+      @paused_since_normal = 0s
       @learner.accept()
       :normal
     }

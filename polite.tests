@@ -84,13 +84,13 @@ test "an inconclusive test changes neither the next pause nor the pace" {
   }
 
   expect task.work_for(10ms)?.decision == :inconclusive
-  expect task.regulator.next_pause == 2s and task.regulator.pace() == 10_000.0
+  expect task.regulator.next_pause == 2s and task.regulator.baseline()?.pace == 10_000.0
 }
 
 test "contention isn't learned as the normal pace" {
   var task = calibrated_task()
   _ = task.decisions(100, 30ms)
-  expect task.regulator.pace() == 10_000.0
+  expect task.regulator.baseline()?.pace == 10_000.0
 }
 
 test "neither a pause nor waking late from it counts as running time" {
@@ -134,6 +134,51 @@ test "calls out of order are refused, and change nothing" {
   expect task.regulator.suspend(task.now - 1us) fails :clock_went_back
   expect task.regulator.resume(task.now - 1us) fails :clock_went_back
   expect task.regulator == before
+}
+
+test "a task that has become slower for good is learned afresh, in the end" {
+  var task = calibrated_task(Policy { relearn_after: 7s })
+  expect task.decisions(4, 30ms) == [:suspend(1s), :suspend(2s), :suspend(4s), :normal]
+  expect task.regulator.baseline()?.pace == 30_000.0
+}
+
+test "spells of contention with calm between them never add up to relearning" {
+  var task = calibrated_task(Policy { relearn_after: 7s })
+  for _ in 0..10 {
+    expect task.decisions(2, 30ms) == [:suspend(1s), :suspend(2s)]
+    expect task.decisions(1, 10ms) == [:normal]
+  }
+
+  expect task.regulator.baseline()?.pace == 10_000.0
+}
+
+test "relearning can be turned off" {
+  var task = calibrated_task(Policy { relearn_after: none })
+  expect not task.decisions(1000, 30ms).has(:normal)
+}
+
+test "a task can announce a new kind of work" {
+  var task = calibrated_task()
+  for _ in 0..4 { _ = task.work_for(30ms) }
+  task.regulator.relearn()
+  verdict = task.next_verdict(30ms)
+  expect verdict.decision == :normal and verdict.evidence.slow_reports == 0
+}
+
+test "a saved baseline finds contention that's there from the start" {
+  saved = calibrated_task().regulator.baseline() else panic("it's calibrated")
+  var task = new_task()
+  task.regulator = Regulator.with_baseline(task.now, saved)
+  expect task.decisions(1, 30ms) == [:suspend(1s)]
+}
+
+test "a damaged baseline is refused" {
+  bad = each(-1.0, F64.infinity(), 0.0 / 0.0)
+  (pace, scatter) = each((bad, 0.0), (1.0, bad), (0.0, 0.0))
+  expect Regulator.with_baseline(new_task().now, Baseline {
+    pace,
+    scatter,
+  }) fails InvalidBaseline {}
 }
 
 type Noise = even | log_normal | exponential

@@ -30,6 +30,10 @@ pub data Baseline {
   scatter: F64,
 }
 
+pub fn Baseline.is_valid(self) -> Bool {
+  @pace.is_finite() and @pace > 0.0 and @scatter.is_finite() and @scatter >= 0.0
+}
+
 // Returns the slowest pace that still counts as normal. Without the scatter, an erratic task would
 // fail tests by chance. Only its quicker reports would then be learned, and it would fail more.
 pub fn Baseline.slow_above(self, tolerance_percent: Int) -> Pace {
