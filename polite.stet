@@ -85,10 +85,15 @@ pub type Regulator {
   trial: Trial,
 }
   claim @policy.min_pause <= @next_pause <= @policy.max_pause
-  claim @trial.tally.size() < sign_test.max_reports
+  claim @trial.tally.size() < sign_test.max_reports and @trial.running_time >= 0s
+  claim every pub method except [report] { @next_pause == old @next_pause }
 
 // Starts to regulate a task that's running at `now`.
 pub fn Regulator.new(now: MonotonicTime, rules: Policy = Policy {}) -> Regulator {
+  claim result.next_pause == rules.min_pause and result.suspended_until() is none
+  claim result.trial.tally.size() == 0
+  claim never allocates
+
   Regulator {
     policy: rules,
     next_pause: rules.min_pause,
@@ -123,6 +128,53 @@ pub fn Regulator.suspended_until(self) -> MonotonicTime? { @stopwatch.stopped_un
 //
 // A report with no work, or no running time, has no pace, so it's merged into the next.
 pub fn Regulator.report(edit self, work: Size, now: MonotonicTime) -> Verdict? fails Refusal {
+  spec before = old self
+
+  claim fails == (now < before.stopwatch.latest or before.suspended_until() is not none)
+  claim if fails { identical(self, before) }
+  claim identical(@policy, before.policy)
+
+  // A report is counted at most once, and a verdict uses up the reports that it's based on.
+  claim if succeeds {
+    match result {
+      none => counts_at_most_one_more(before.trial.tally, @trial.tally.slow, @trial.tally.normal)
+      some(Verdict { evidence, .. }) => @trial.tally.size() == 0
+        and counts_at_most_one_more(
+          before.trial.tally, evidence.slow_reports, evidence.normal_reports,
+        )
+    }
+  }
+
+  claim if succeeds and result is some(verdict) { verdict.is_justified(@policy) }
+
+  // The only time that's added to the evidence is that since the last report or `resume`.
+  claim if succeeds and result is some(verdict) {
+    verdict.evidence.running_time
+        == before.trial.running_time + before.stopwatch.counted + (now - before.stopwatch.latest)
+      and @stopwatch.counted == 0s
+      and @trial.running_time == 0s
+  }
+
+  // Only a slow verdict suspends a task, and only a verdict changes its next pause.
+  claim if succeeds {
+    match result?.decision {
+      some(:suspend(pause)) => pause == before.next_pause
+        and @suspended_until() == now + pause
+        and @next_pause.micros() == min(2 * pause.micros(), @policy.max_pause.micros())
+      some(:normal) => @next_pause == @policy.min_pause and @suspended_until() is none
+      some(:inconclusive) | none => @next_pause == before.next_pause and @suspended_until() is none
+    }
+  }
+
+  // Only a verdict of normal pace changes a baseline, unless it's dropped to be learned afresh.
+  claim if succeeds and before.baseline() is not none and result?.decision != :normal {
+    identical(@baseline(), before.baseline())
+      or (@baseline() is none and @suspended_until() is not none)
+  }
+
+  claim never allocates
+  claim terminates
+
   if now < @stopwatch.latest { fail :clock_went_back }
   if @suspended_until() is not none { fail :suspended }
 
@@ -155,6 +207,16 @@ pub fn Regulator.report(edit self, work: Size, now: MonotonicTime) -> Verdict? f
 // do, so that the wait isn't taken for slow progress. It may be resumed at any time, unless it's
 // also in a pause.
 pub fn Regulator.suspend(edit self, now: MonotonicTime) fails Refusal {
+  claim fails == (now < old @stopwatch.latest)
+  claim if fails { identical(self, old self) }
+  claim identical(self, Regulator { ..old self, stopwatch: @stopwatch })
+  claim if succeeds {
+    @suspended_until() == max(now, (old self).suspended_until() else now)
+  }
+
+  claim if (old self).suspended_until() is not none { @stopwatch.counted == old @stopwatch.counted }
+  claim never allocates
+
   if now < @stopwatch.latest { fail :clock_went_back }
 
   @stopwatch.advance(now)
@@ -164,6 +226,16 @@ pub fn Regulator.suspend(edit self, now: MonotonicTime) fails Refusal {
 // Says that the task is running again. Its running time is counted from `now`, and not from the end
 // of its pause, so waking late does no harm.
 pub fn Regulator.resume(edit self, now: MonotonicTime) fails Refusal {
+  claim succeeds
+    == (now >= old @stopwatch.latest and (old self).suspended_until() is some(end) and now >= end)
+  claim if fails { identical(self, old self) }
+  claim identical(self, Regulator { ..old self, stopwatch: @stopwatch })
+
+  // None of the time before `now` is added to the task's running time.
+  claim @stopwatch.counted == old @stopwatch.counted
+  claim if succeeds { @stopwatch.latest == now and @suspended_until() is none }
+  claim never allocates
+
   if now < @stopwatch.latest { fail :clock_went_back }
   until = @suspended_until() else fail :not_suspended
   if now < until { fail :pause_not_over }
@@ -213,5 +285,21 @@ fn Trial.evidence(self, expected_pace: Pace, slow_above: Pace) -> Evidence {
     slow_above,
     observed_pace: F64(@running_time.micros()) / @work,
     running_time: @running_time,
+  }
+}
+
+// The claims above are written in terms of these definitions, which are never compiled.
+
+spec fn counts_at_most_one_more(before: Tally, slow: Int, normal: Int) -> Bool {
+  slow >= before.slow and normal >= before.normal and slow + normal <= before.size() + 1
+}
+
+spec fn Verdict.is_justified(self, rules: Policy) -> Bool {
+  Evidence { slow_reports, normal_reports, chance, .. } = @evidence
+  match @decision {
+    :suspend(_) =>
+      slow_reports >= 2 and slow_reports > normal_reports and chance <= rules.slow_level
+    :normal => normal_reports > slow_reports and chance <= rules.normal_level
+    :inconclusive => slow_reports + normal_reports == 32
   }
 }
