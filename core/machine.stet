@@ -1,0 +1,119 @@
+// The simulated hardware: a disk and a memory bus, each of which serves one request at a time in
+// the order they arrive. It runs units of work, and leaves it to the kernel to say when each may
+// start.
+import random
+
+pub type Jitter = Int where 0 <= it <= 100
+
+// Each unit of a job uses the disk and then the memory bus, for these times if it has them to
+// itself.
+pub data Job {
+  units: Size,
+  disk: Duration = 0s,
+  memory: Duration = 0s,
+  // Each request takes up to this much more or less time, at random.
+  jitter_percent: Jitter = 0,
+  // The time from the start of the simulation.
+  starts: Duration = 0s,
+} where disk >= 0s and memory >= 0s and starts >= 0s
+
+// Durations stop at 36,000 years, so beyond that every answer would be wrong.
+pub data TooLong {}
+
+TooLong is Shown {
+  fn text(self) -> Text { "the workload takes longer than a Duration can hold" }
+}
+
+pub fn checked_sum(a: Duration, b: Duration) -> Duration fails TooLong {
+  Duration.checked_from_micros(a.micros() + b.micros()) else fail TooLong {}
+}
+
+pub type Device { free_at: Duration = 0s, pub readonly busy_time: Duration = 0s }
+
+// Returns when the request will be done. One that needs no time doesn't join the queue.
+fn Device.serve(edit self, now: Duration, demand: Duration) -> Duration fails TooLong {
+  if demand == 0s { return now }
+
+  @free_at = checked_sum(max(now, @free_at), demand)
+  @busy_time += demand
+  @free_at
+}
+
+// Each process has its own generator, so that it makes the same requests however it's scheduled.
+type Process { job: Job, units_left: Size, rng: random.Rng }
+
+fn Process.draw(edit self, usual: Duration) -> Duration fails TooLong {
+  if @job.jitter_percent == 0 { return usual }
+
+  spread = Int(i128(usual.micros()) * @job.jitter_percent / 100)
+  checked_sum(usual, @rng.between(-spread, spread) * 1us)
+}
+
+type Happening = woke | disk_done | memory_done
+
+// A process has at most one event pending.
+type Event { at: Duration, process: Size, happening: Happening }
+
+fn is_earlier(a: Event, b: Event) -> Bool {
+  a.at < b.at or (a.at == b.at and a.process < b.process)
+}
+
+pub type Machine {
+  pub readonly now: Duration,
+  pub readonly disk: Device,
+  pub readonly memory: Device,
+  processes: List<Process>,
+  events: Heap<Event>,
+}
+
+// A process is known by its job's position in `jobs`.
+pub fn Machine.new(jobs: [Job], seed: Int) -> Machine {
+  var machine = Machine {
+    now: 0s,
+    disk: Device {},
+    memory: Device {},
+    processes: [],
+    events: Heap(),
+  }
+
+  for process, job in jobs {
+    machine.processes.push(Process {
+      job,
+      units_left: job.units,
+      rng: random.stream(seed, process),
+    })
+
+    machine.events.push(Event { at: job.starts, process, happening: :woke }, is_earlier)
+  }
+
+  machine
+}
+
+// Runs until a process arrives, wakes or completes a unit, and returns it. It then does nothing
+// until it's given `start_unit` or `sleep`. Returns none when no process has anything pending.
+pub fn Machine.next_idle(edit self) -> Size? fails TooLong {
+  loop {
+    Event { at, process, happening } = try @events.pop(is_earlier)
+    @now = at
+    if happening != :disk_done { return process }
+
+    edit running = @processes[process]
+    done_at = @memory.serve(at, running.draw(running.job.memory))
+    @events.push(Event { at: done_at, process, happening: :memory_done }, is_earlier)
+  }
+}
+
+pub fn Machine.has_work(self, process: Size) -> Bool { @processes[process].units_left > 0 }
+
+pub fn Machine.start_unit(edit self, process: Size) fails TooLong {
+  require @has_work(process)
+
+  edit running = @processes[process]
+  running.units_left -= 1
+  done_at = @disk.serve(@now, running.draw(running.job.disk))
+  @events.push(Event { at: done_at, process, happening: :disk_done }, is_earlier)
+}
+
+pub fn Machine.sleep(edit self, process: Size, time: Duration) fails TooLong {
+  @events.push(Event { at: checked_sum(@now, time), process, happening: :woke }, is_earlier)
+}
