@@ -4,6 +4,7 @@
 pub module
 
 import ./core/machine { Machine, checked_sum }
+import ./polite { Policy, Regulator, Verdict }
 
 pub type Job = machine.Job
 pub type Jitter = machine.Jitter
@@ -26,6 +27,26 @@ pub data Timings {
   memory_busy: Duration,
 }
 
+pub data Outcome { regulated: Timings, unregulated: Timings }
+
+// How much less time the foreground jobs took in all, thanks to regulation. It's negative if
+// regulation pushed background work into a time that was busier still.
+pub fn Outcome.foreground_time_saved(self) -> Duration {
+  @unregulated.foreground_total - @regulated.foreground_total
+}
+
+// A verdict, the time when it was reached, and its task's position in `Workload.background`.
+pub data Ruling { at: Duration, task: Size, verdict: Verdict }
+
+// Runs the workload twice, with and without a regulator for each background task, and passes each
+// verdict to `on_ruling` in order. Every job makes the same requests in both runs.
+pub fn simulate(workload: Workload, rules: Policy, on_ruling: fn(Ruling)) -> Outcome fails TooLong {
+  Outcome {
+    regulated: run_regulated(workload, rules, on_ruling),
+    unregulated: run_unregulated(workload),
+  }
+}
+
 // Runs every job to its end, with nothing held back.
 pub fn run_unregulated(workload: Workload) -> Timings fails TooLong {
   jobs = workload.foreground + workload.background
@@ -40,6 +61,73 @@ pub fn run_unregulated(workload: Workload) -> Timings fails TooLong {
 
   timings(hardware, elapsed[..workload.foreground.size], elapsed[workload.foreground.size..])
 }
+
+fn run_regulated(workload: Workload, rules: Policy, on_ruling: fn(Ruling)) -> Timings {
+  jobs = workload.foreground + workload.background
+  first_task = workload.foreground.size
+  var hardware = Machine.new(jobs, workload.seed), elapsed = List.filled(jobs.size, 0s)
+  var turns = Turns.new(workload.background.size, rules)
+  while hardware.next_idle() is some(process) {
+    now = hardware.now
+    task = process - first_task
+    if not hardware.has_work(process) {
+      elapsed[process] = now - jobs[process].starts
+      if turns.running == task { turns.running = none }
+    } else if task < 0 {
+      hardware.start_unit(process)
+    } else if turns.running != task {
+      turns.waiting.push_back(task)
+    } else {
+      verdict = turns.end_turn(task, now)
+      if verdict is some(reached) { on_ruling(Ruling { at: now, task, verdict: reached }) }
+      if verdict?.decision is some(:suspend(pause)) {
+        hardware.sleep(process, pause)
+      } else {
+        turns.waiting.push_back(task)
+      }
+    }
+
+    if turns.start_turn(now) is some(next) { hardware.start_unit(first_task + next) }
+  }
+
+  timings(hardware, elapsed[..first_task], elapsed[first_task..])
+}
+
+// Regulated tasks run one at a time, for a unit each. If they ran together, each would take the
+// others for foreground work. A task's regulator is suspended except during its turn.
+type Turns { regulators: List<Regulator>, waiting: Deque<Size>, running: Size? }
+
+fn Turns.new(tasks: Size, rules: Policy) -> Turns {
+  var regulator = Regulator.new(clock(0s), rules)
+  regulator.suspend(clock(0s)) catch refusal { panic("no time has passed, but {refusal}") }
+  Turns { regulators: List.filled(tasks, regulator), waiting: Deque(), running: none }
+}
+
+// Returns the task whose turn has just begun, if one has.
+fn Turns.start_turn(edit self, now: Duration) -> Size? {
+  if @running is not none { return none }
+
+  task = try @waiting.pop_front()
+  @regulators[task].resume(clock(now)) catch refusal { panic("a task was ready, but {refusal}") }
+  @running = task
+  task
+}
+
+// Reports the unit that the running task has completed.
+fn Turns.end_turn(edit self, task: Size, now: Duration) -> Verdict? {
+  @running = none
+  edit regulator = @regulators[task]
+  {
+    verdict = regulator.report(1, clock(now))
+    regulator.suspend(clock(now))
+    verdict
+  } catch refusal {
+    panic("a task was running, but {refusal}")
+  }
+}
+
+// From this origin, every Duration that isn't negative is a time on the clock.
+fn clock(now: Duration) -> MonotonicTime { MonotonicTime.distant_past() + now }
 
 fn timings(hardware: Machine, foreground: [Duration], background: [Duration]) -> Timings {
   var foreground_total = 0s

@@ -41,3 +41,112 @@ test "a workload that outlasts the clock is refused" {
   foreground: List<Job> = [Job { units: 1, disk: age }, Job { units: 1, memory: age }]
   expect run_unregulated(Workload { foreground, background: [] }) fails TooLong {}
 }
+
+fn outcome_and_rulings(workload: Workload, rules: Policy = Policy {}) -> (Outcome, List<Ruling>) {
+  var rulings = List<Ruling>()
+  outcome = simulate(workload, rules, ruling => rulings.push(ruling))
+  (outcome, rulings)
+}
+
+fn pauses(rulings: [Ruling]) -> List<Duration> {
+  rulings.filter_map(ruling => if ruling.verdict.decision is :suspend(pause) {
+    pause
+  } else {
+    none
+  })
+}
+
+// The search needs 10 s, and takes 20 s if it alternates with the indexer. Regulated, it waits for
+// the indexer's 5 units before each of the pauses that begin at 0.1, 1.2, 3.3 and 7.4 s into it.
+test "an indexer yields to a search, whichever resource they share" {
+  (disk, memory) = each((10ms, 0s), (0s, 10ms))
+  (outcome, rulings) = outcome_and_rulings(Workload {
+    foreground: [Job { units: 1000, disk, memory, starts: 1s }],
+    background: [Job { units: 2000, disk, memory }],
+  })
+
+  expect pauses(rulings) == [1s, 2s, 4s, 8s]
+  expect rulings.first_where(ruling => ruling.verdict.decision != :normal)?.at == 1100ms
+  expect outcome.unregulated.foreground == [19_990ms] and outcome.regulated.foreground == [10_200ms]
+  expect outcome.foreground_time_saved() == 9790ms
+  expect rulings.last()?.verdict.decision == :normal
+}
+
+test "a task isn't suspended for a resource that it doesn't use" {
+  (outcome, rulings) = outcome_and_rulings(Workload {
+    foreground: [Job { units: 1000, memory: 10ms, starts: 1s }],
+    background: [Job { units: 2000, disk: 10ms }],
+  })
+
+  expect pauses(rulings).is_empty() and outcome.regulated == outcome.unregulated
+}
+
+test "background tasks don't suspend each other" {
+  (outcome, rulings) = outcome_and_rulings(Workload {
+    foreground: [],
+    background: [0s, 5s, 6s].map(starts => Job { units: 1000, disk: 10ms, starts }),
+  })
+
+  expect pauses(rulings).is_empty() and outcome.regulated.background.last() == 24s
+}
+
+test "several background tasks all yield to the foreground" {
+  (outcome, rulings) = outcome_and_rulings(Workload {
+    foreground: [Job { units: 1000, disk: 10ms, starts: 5s }],
+    background: List.filled(3, Job { units: 2000, disk: 10ms }),
+  })
+
+  expect [0, 1, 2].all(task => pauses(rulings.filter(ruling => ruling.task == task)).size >= 4)
+  expect outcome.regulated.foreground_total < 11s and outcome.unregulated.foreground_total > 39s
+}
+
+test "a pause that outlasts the clock is refused" {
+  forever_pause = 24h * 365 * 40_000
+  workload = Workload {
+    foreground: [Job { units: 100, disk: 10ms, starts: 1s }],
+    background: [Job { units: 200, disk: 10ms }],
+  }
+
+  expect outcome_and_rulings(workload, Policy {
+    min_pause: forever_pause,
+    max_pause: forever_pause,
+  }) fails TooLong {}
+}
+
+// Generated jobs are small and start early, so that they overlap and the test stays quick.
+data SmallJob { units: u8, disk: u8, memory: u8, jitter: Jitter, starts: u16 }
+
+fn SmallJob.job(self) -> Job {
+  Job {
+    units: @units,
+    disk: Int(@disk) * 1us,
+    memory: Int(@memory) * 1us,
+    jitter_percent: @jitter,
+    starts: Int(@starts) * 1us,
+  }
+}
+
+test "regulation loses no work, and every pause is served in full" (
+  foreground: [SmallJob; 3],
+  background: [SmallJob; 3],
+  seed: Int,
+) {
+  (outcome, rulings) = outcome_and_rulings(
+    Workload {
+      foreground: foreground.map(small => small.job()),
+      background: background.map(small => small.job()),
+      seed,
+    },
+    Policy { min_pause: 1ms, max_pause: 5ms },
+  )
+
+  expect outcome.regulated.disk_busy == outcome.unregulated.disk_busy
+  expect outcome.regulated.memory_busy == outcome.unregulated.memory_busy
+  expect rulings.map(ruling => ruling.at).is_sorted()
+
+  var free_at = [0s; 3]
+  for Ruling { at, task, verdict } in rulings {
+    expect at - verdict.evidence.running_time >= free_at[task]
+    free_at[task] = if verdict.decision is :suspend(pause) { at + pause } else { at }
+  }
+}
