@@ -100,6 +100,17 @@ test "several background tasks all yield to the foreground" {
   expect outcome.regulated.foreground_total < 11s and outcome.unregulated.foreground_total > 39s
 }
 
+// The indexer slows by about 40%, so some of its tests pass by luck.
+test "half an hour of mild contention isn't learned as normal" {
+  (_, rulings) = outcome_and_rulings(Workload {
+    foreground: [Job { units: 200_000, memory: 9ms, jitter_percent: 30, starts: 20s }],
+    background: [Job { units: 150_000, disk: 6ms, memory: 4ms, jitter_percent: 20 }],
+    seed: each(0..4),
+  })
+
+  expect rulings.all(ruling => ruling.verdict.evidence.expected_pace < 12_500.0)
+}
+
 test "a pause that outlasts the clock is refused" {
   forever_pause = 24h * 365 * 40_000
   workload = Workload {

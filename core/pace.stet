@@ -23,6 +23,11 @@ const scatter_per_shortfall = 3.0
 // The same scatter is about this many times the shortfall of the first quartile.
 const scatter_per_quartile = 1.5
 
+// Mild contention passes a test now and then by luck. Learning from each such test would raise the
+// pace and make the next pass likelier, until the contention looked normal. So after a test that
+// wasn't passed, this many have to pass in a row before learning goes on.
+const probation_tests = 8
+
 pub data Baseline {
   pace: Pace,
   // How much slower than its pace the task often is by itself, as a fraction of the pace. It's
@@ -45,7 +50,7 @@ type Calibration { sorted: [F32; calibration_reports], size: u8 } where size < c
 
 // `proposed` includes the reports that are on trial. It waits for their verdict, so that they're
 // all judged against the same baseline, and so that contention isn't learned.
-type Tracking { accepted: Baseline, proposed: Baseline }
+type Tracking { accepted: Baseline, proposed: Baseline, probation_left: u8 = 0 }
 
 type Stage = calibrating(Calibration) | tracking(Tracking)
 
@@ -78,16 +83,26 @@ pub fn Learner.observe(edit self, sample: Pace) {
   }
 }
 
-// Learns from the reports since the last verdict.
+// Learns from the reports since the last verdict, unless it's on probation.
 pub fn Learner.accept(edit self) {
-  if edit @stage is :tracking(tracking) { tracking.accepted = tracking.proposed }
+  if edit @stage is :tracking(tracking) {
+    if tracking.probation_left == 0 {
+      tracking.accepted = tracking.proposed
+    } else {
+      tracking.probation_left -= 1
+      tracking.proposed = tracking.accepted
+    }
+  }
 }
 
-// Forgets the reports since the last verdict.
+// Forgets the reports since the last verdict, and starts probation.
 pub fn Learner.reject(edit self) {
   claim identical(@baseline(), (old self).baseline())
 
-  if edit @stage is :tracking(tracking) { tracking.proposed = tracking.accepted }
+  if edit @stage is :tracking(tracking) {
+    tracking.probation_left = probation_tests
+    tracking.proposed = tracking.accepted
+  }
 }
 
 fn Tracking.add(edit self, sample: Pace) {

@@ -27,8 +27,20 @@ test "rejected reports leave no trace" {
   var learner = calibrated(64.0)
   for _ in 0..5 { learner.observe(200.0) }
   learner.reject()
-  learner.accept()
+  for _ in 0..=probation_tests { learner.accept() }
   expect learner.baseline()?.pace == 64.0
+}
+
+test "after a rejection, eight tests have to pass before one is learned" {
+  var learner = calibrated(64.0)
+  learner.reject()
+  for _ in 0..9 {
+    expect learner.baseline()?.pace == 64.0
+    learner.observe(72.0)
+    learner.accept()
+  }
+
+  expect learner.baseline()?.pace == 65.0
 }
 
 test "a pace that was learned under contention gives way to the true one" {
