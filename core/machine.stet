@@ -49,7 +49,7 @@ fn Process.draw(edit self, usual: Duration) -> Duration fails TooLong {
   checked_sum(usual, @rng.between(-spread, spread) * 1us)
 }
 
-type Happening = woke | disk_done | memory_done
+type Happening = arrived | woke | disk_done | memory_done
 
 // A process has at most one event pending.
 type Event { at: Duration, process: Size, happening: Happening }
@@ -64,29 +64,29 @@ pub type Machine {
   pub readonly memory: Device,
   processes: List<Process>,
   events: Heap<Event>,
+  // Only the next arrival is in the heap, which keeps that small. These are the rest, latest first.
+  arrivals: List<Event>,
 }
 
 // A process is known by its job's position in `jobs`.
 pub fn Machine.new(jobs: [Job], seed: Int) -> Machine {
-  var machine = Machine {
-    now: 0s,
-    disk: Device {},
-    memory: Device {},
-    processes: [],
-    events: Heap(),
-  }
+  processes = List.filled_by(jobs.size, process => Process {
+    job: jobs[process],
+    units_left: jobs[process].units,
+    rng: random.stream(seed, process),
+  })
 
-  for process, job in jobs {
-    machine.processes.push(Process {
-      job,
-      units_left: job.units,
-      rng: random.stream(seed, process),
-    })
+  var arrivals = List.filled_by(jobs.size, process => Event {
+    at: jobs[process].starts,
+    process,
+    happening: :arrived,
+  })
 
-    machine.events.push(Event { at: job.starts, process, happening: :woke }, is_earlier)
-  }
+  arrivals.sort_with((a, b) => is_earlier(b, a))
 
-  machine
+  var events = Heap<Event>()
+  if arrivals.pop() is some(first) { events.push(first, is_earlier) }
+  Machine { now: 0s, disk: Device {}, memory: Device {}, processes, events, arrivals }
 }
 
 // Runs until a process arrives, wakes or completes a unit, and returns it. It then does nothing
@@ -95,6 +95,7 @@ pub fn Machine.next_idle(edit self) -> Size? fails TooLong {
   loop {
     Event { at, process, happening } = try @events.pop(is_earlier)
     @now = at
+    if happening == :arrived and @arrivals.pop() is some(next) { @events.push(next, is_earlier) }
     if happening != :disk_done { return process }
 
     edit running = @processes[process]
