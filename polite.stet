@@ -112,6 +112,12 @@ pub fn Regulator.with_baseline(
   baseline: Baseline,
   rules: Policy = Policy {},
 ) -> Regulator fails InvalidBaseline {
+  claim if succeeds {
+    result.next_pause == rules.min_pause
+      and result.suspended_until() is none
+      and result.trial.tally.size() == 0
+  }
+
   if not baseline.is_valid() { fail InvalidBaseline {} }
 
   Regulator { ..Regulator.new(now, rules), learner: Learner.starting_from(baseline) }
@@ -247,6 +253,8 @@ pub fn Regulator.resume(edit self, now: MonotonicTime) fails Refusal {
 // Forgets the pace, and the reports that were compared with it. Call this when the task moves on to
 // work that has a different cost. It doesn't end a pause, or change the next one.
 pub fn Regulator.relearn(edit self) {
+  claim identical(@stopwatch, old @stopwatch) and @trial.tally.size() == 0
+
   @learner = Learner.new()
   @trial = Trial {}
   @paused_since_normal = 0s
