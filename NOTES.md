@@ -12,3 +12,14 @@
 5. The reports that got a task suspended are never learned as its normal pace.
 6. Regulation only delays background work: none is lost, and a task that's left alone at a steady pace is never suspended.
 7. The foreground time saved is the true difference between the same work with and without regulation.
+
+## Other rules
+- A report with no work, or no running time, is merged into the next one.
+- A test that's undecided after 32 reports is inconclusive. The task runs on, and its next pause stays as it was.
+- Only tests that end as normal are learned from, and one report moves the pace by at most 1/64. After a slow or inconclusive verdict, the next 8 normal ones aren't learned from.
+- Relearning doesn't reset the next pause. Only a normal verdict does.
+- A time that's earlier than one already given is refused, and so is resuming a task that's running.
+- In the kernel, each resource serves requests in the order they arrive. Ties go to the foreground, and then to the job that's listed first.
+- Regulated background tasks take turns, a unit each, so that they don't take each other for the foreground. That's part of regulation, so its effect is in the time saved.
+- The kernel reports each unit of a background task except its last, after which there's nothing to suspend.
+- A simulation whose times pass a Duration's range, about 36,000 years, fails with `TooLong`.
