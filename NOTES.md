@@ -16,7 +16,7 @@
 ## Other rules
 - A report with no work, or no running time, is merged into the next one.
 - A test that's undecided after 32 reports is inconclusive. The task runs on, and its next pause stays as it was.
-- Only tests that end as normal are learned from, and one report moves the pace by at most 1/64. After a slow or inconclusive verdict, the next 8 normal ones aren't learned from.
+- Only tests that end as normal are learned from, and one report moves the pace by at most 1/64, and never past itself. After a slow or inconclusive verdict, the next 8 normal ones aren't learned from.
 - Relearning doesn't reset the next pause. Only a normal verdict does.
 - A time that's earlier than one already given is refused, and so is resuming a task that's running.
 - In the kernel, each resource serves requests in the order they arrive. Ties go to the foreground, and then to the job that's listed first.

@@ -220,3 +220,13 @@ test "an erratic task is seldom suspended when it's alone, and usually when it's
   expect alone / 50 <= 2
   expect crowded / 50 >= 90
 }
+
+// At this level a test takes 30 reports, which are all learned at once. A pace of 10/3 ms doesn't
+// fit the F32 that it's first kept in, so there's a small error for them to correct.
+test "a steady task isn't suspended when its tests are long" {
+  var task = new_task(Policy { normal_level: 1e-9 })
+  for _ in 0..2000 {
+    _ = task.work_for(10ms, 3)
+    expect task.regulator.suspended_until() is none
+  }
+}

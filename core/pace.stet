@@ -106,10 +106,14 @@ pub fn Learner.reject(edit self) {
 }
 
 fn Tracking.add(edit self, sample: Pace) {
-  excess = sample / @accepted.pace - 1.0
-  @proposed.pace += @accepted.pace * max(-reach, min(excess, reach)) * gain
-  @proposed.scatter += (max(-excess, 0.0) * scatter_per_shortfall - @accepted.scatter)
-    * scatter_gain
+  // Each report pulls from where the last one left the pace. If they all pulled from the accepted
+  // pace, a test of more than 8 would carry it past them, and one of more than 16 would leave it
+  // further away than it began.
+  limit = @accepted.pace * reach
+  @proposed.pace += max(-limit, min(sample - @proposed.pace, limit)) * gain
+
+  shortfall = max(1.0 - sample / @accepted.pace, 0.0)
+  @proposed.scatter += (shortfall * scatter_per_shortfall - @accepted.scatter) * scatter_gain
 }
 
 // Returns the first baseline if this was the last sample needed.

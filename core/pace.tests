@@ -23,6 +23,14 @@ test "one wild report moves the pace by only 1/64" {
   expect learner.baseline()?.pace == expected
 }
 
+test "however many reports are learned at once, the pace doesn't pass them" {
+  sample = each(32.0, 60.0, 63.9, 64.1, 68.0, 128.0)
+  var learner = calibrated(64.0)
+  for _ in 0..each(1..=32) { learner.observe(sample) }
+  learner.accept()
+  expect learner.baseline()?.pace is some(pace) and min(sample, 64.0) < pace < max(sample, 64.0)
+}
+
 test "rejected reports leave no trace" {
   var learner = calibrated(64.0)
   for _ in 0..5 { learner.observe(200.0) }

@@ -6,5 +6,5 @@ test "the demo shows its verdicts and the time saved" {
   expect code == 0
   output = stdout.out.utf8_lossy()
   expect output.contains("20.1 s  suspend for 1s     9 slow, 2 normal, p = 0.033")
-  expect output.ends_with("Foreground time saved: 23.3 s\n")
+  expect output.ends_with("Foreground time saved: 23.2 s\n")
 }
