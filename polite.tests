@@ -64,9 +64,29 @@ test "one slow report suspends nothing, however slow it is and whenever it comes
 }
 
 test "a report is slow only if it's beyond the tolerance" {
-  var task = calibrated_task()
-  expect task.next_verdict(12_001us).decision == :suspend(1s)
-  expect task.next_verdict(12ms).decision == :normal
+  (tolerance_percent, slowest_normal) = each((20, 12ms), (1, 10_100us), (250, 35ms))
+  var task = calibrated_task(Policy { tolerance_percent })
+  expect task.next_verdict(slowest_normal + 1us).decision == :suspend(1s)
+  expect task.next_verdict(slowest_normal).decision == :normal
+}
+
+test "a verdict takes as many reports as its own level needs" {
+  (level, needed) = each((0.499, 2), (0.25, 2), (0.249, 3), (0.001, 10), (1e-9, 30))
+  var crowded = calibrated_task(Policy { slow_level: level })
+  expect crowded.next_verdict(30ms).evidence.slow_reports == needed
+  var alone = calibrated_task(Policy { normal_level: level })
+  expect alone.next_verdict(10ms).evidence.normal_reports == needed
+}
+
+test "the default policy is the one in README.md" {
+  expect Policy {} == Policy {
+    min_pause: 1s,
+    max_pause: 64s,
+    tolerance_percent: 20,
+    slow_level: 0.05,
+    normal_level: 0.2,
+    relearn_after: 8h,
+  }
 }
 
 test "pauses double up to the ceiling, and a normal verdict takes them back to the minimum" {
@@ -91,6 +111,22 @@ test "contention isn't learned as the normal pace" {
   var task = calibrated_task()
   _ = task.decisions(100, 30ms)
   expect task.regulator.baseline()?.pace == 10_000.0
+}
+
+test "the reports of a slow or inconclusive test aren't learned at a later normal verdict" {
+  (odd_time, decision) = each((30ms, Decision.suspend(1s)), (10ms, Decision.inconclusive))
+  var task = calibrated_task(), verdict: Verdict? = none, count = 0
+  while verdict is none {
+    verdict = task.work_for(if count % 2 == 0 { 30ms } else { odd_time })
+    count += 1
+  }
+
+  expect verdict?.decision == decision
+  if decision is :suspend(pause) { task.resume_after(pause) }
+  for _ in 0..12 {
+    expect task.decisions(1, 10ms) == [:normal]
+    expect task.regulator.baseline() == Baseline { pace: 10_000.0, scatter: 0.0 }
+  }
 }
 
 test "neither a pause nor waking late from it counts as running time" {
@@ -165,11 +201,38 @@ test "a task can announce a new kind of work" {
   expect verdict.decision == :normal and verdict.evidence.slow_reports == 0
 }
 
+test "the pauses before relearning don't count toward the next relearning" {
+  var task = calibrated_task(Policy { max_pause: 1s, relearn_after: 3s })
+  is_announced = each(false, true)
+  _ = task.decisions(if is_announced { 2 } else { 3 }, 30ms)
+  if is_announced { task.regulator.relearn() }
+
+  // No normal verdict comes between, since that would clear the count too.
+  for _ in 0..31 { expect task.work_for(30ms) is none }
+  for _ in 0..3 {
+    expect task.regulator.baseline()?.pace == 30_000.0
+    expect task.decisions(1, 90ms) == [:suspend(1s)]
+  }
+
+  expect task.regulator.baseline() is none
+}
+
 test "a saved baseline finds contention that's there from the start" {
   saved = calibrated_task().regulator.baseline() else panic("it's calibrated")
   var task = new_task()
   task.regulator = Regulator.with_baseline(task.now, saved)
   expect task.decisions(1, 30ms) == [:suspend(1s)]
+}
+
+test "a saved baseline keeps its scatter, and the caller's policy applies to it" {
+  (tolerance_percent, slow_above) = each((10, 15_000.0), (80, 18_000.0))
+  saved = Baseline { pace: 10_000.0, scatter: 0.5 }
+  rules = Policy { tolerance_percent, normal_level: 0.3 }
+  var task = new_task()
+  task.regulator = Regulator.with_baseline(task.now, saved, rules)
+  expect task.regulator.baseline() == saved and task.regulator.policy == rules
+  evidence = task.next_verdict(14ms).evidence
+  expect evidence.normal_reports == 2 and evidence.slow_above == slow_above
 }
 
 test "a damaged baseline is refused" {
