@@ -1,6 +1,8 @@
-// Compares the regulator with a plain version that's written from SPEC.md and README.md. It keeps
-// every report, and works each answer out from that history.
-import polite { Decision, Policy, Refusal, Regulator, Verdict }
+// Compares the regulator with a plain version that's written from SPEC.md, README.md and NOTES.md.
+// It keeps every report, and works each answer out from that history. It's told nothing by the
+// regulator, and learns the pace for itself.
+import polite { Baseline, Decision, Evidence, Policy, Refusal, Regulator, Verdict }
+import random
 
 data Report { work: Int, micros: Int }
 
@@ -12,8 +14,12 @@ type Model {
   // was running in it.
   stretches: List<(Int, Bool)> = [],
   work: Int = 0,
+  first_reports: List<Report> = [],
+  baseline: Baseline?,
   on_trial: List<Report> = [],
   decisions: List<Decision> = [],
+  // How many decisions had been made when the pace was last forgotten.
+  forgotten_at: Int = 0,
   // While the task is suspended, the microseconds until it may be resumed.
   must_wait: Int? = none,
 }
@@ -33,49 +39,107 @@ fn Model.pass(edit self, micros: Int) {
   @must_wait = @must_wait.map(wait => max(wait - micros, 0))
 }
 
+fn pauses_since_normal(decisions: [Decision]) -> List<Duration> {
+  since = decisions.find_last_where(decision => decision == :normal) else -1
+  decisions[since + 1..].filter_map(decision => if decision is :suspend(pause) {
+    pause
+  } else {
+    none
+  })
+}
+
 // The minimum, times two for each suspension since the last normal verdict, up to the ceiling.
 fn Model.pause(self) -> Duration {
-  since = @decisions.find_last_where(decision => decision == :normal) else -1
-  doublings = @decisions[since + 1..].count(decision => decision is :suspend(_))
+  doublings = pauses_since_normal(@decisions).size
   min(@rules.min_pause * (1 << min(doublings, 40)), @rules.max_pause)
 }
 
-// Learning has its own tests, so the model is told the pace beyond which a report is slow.
-fn Model.report(edit self, work: Int, slow_above: F64, verdict: Verdict?) {
-  @work += work
-  micros = @stretches.sum(((length, was_running)) => if was_running { length } else { 0 })
-  if @work == 0 or micros == 0 {
-    expect verdict is none
-    return
+// The median and the first quartile of 31 reports, to the precision of an F32.
+fn first_baseline(reports: [Report]) -> Baseline {
+  paces = reports.map(report => F64(F32(report.pace()))).sorted_by(pace => pace)
+  Baseline { pace: paces[15], scatter: 1.5 * (1.0 - paces[7] / paces[15]) }
+}
+
+fn baseline_after(before: Baseline, reports: [Report]) -> Baseline {
+  var pace = before.pace, scatter = before.scatter
+  for report in reports {
+    pace += ((report.pace() - pace) / 8.0).clamp(-before.pace / 64.0, before.pace / 64.0)
+    shortfall = if report.pace() < before.pace { 1.0 - report.pace() / before.pace } else { 0.0 }
+    scatter += (3.0 * shortfall - before.scatter) / 64.0
   }
 
-  @on_trial.push(Report { work: @work, micros })
+  Baseline { pace, scatter }
+}
+
+fn Model.relearn(edit self) {
+  @baseline = none
+  @first_reports.clear()
+  @on_trial.clear()
+  @forgotten_at = @decisions.size
+}
+
+fn Model.report(edit self, work: Int) -> Verdict? {
+  @work += work
+  micros = @stretches.sum(((length, was_running)) => if was_running { length } else { 0 })
+  if @work == 0 or micros == 0 { return none }
+
+  report = Report { work: @work, micros }
   @work = 0
   @stretches.clear()
+  baseline = @baseline else {
+    @first_reports.push(report)
+    if @first_reports.size == 31 { @baseline = first_baseline(@first_reports) }
+    return none
+  }
+
+  @on_trial.push(report)
+  verdict = try @verdict(baseline)
+  @decisions.push(verdict.decision)
+  if verdict.decision is :suspend(pause) { @must_wait = pause.micros() }
+
+  // A test is learned from if it ended as normal, and so did the 8 before it.
+  recent = copy @decisions[@forgotten_at..]
+  if recent.last_items(9).all(decision => decision == :normal) {
+    @baseline = baseline_after(baseline, @on_trial)
+  }
+
+  @on_trial.clear()
+  paused = pauses_since_normal(recent).sum(pause => pause.micros())
+  if @rules.relearn_after is some(limit) and paused >= limit.micros() { @relearn() }
+  verdict
+}
+
+fn Model.verdict(self, baseline: Baseline) -> Verdict? {
+  slow_above = max(
+    baseline.pace + baseline.pace * F64(@rules.tolerance_percent) / 100.0,
+    baseline.pace + baseline.pace * baseline.scatter,
+  )
 
   size = @on_trial.size
   slow = @on_trial.count(report => report.pace() > slow_above)
-  decision: Decision? = if chance_of_at_least(slow, size) <= @rules.slow_level {
+  decision: Decision = if chance_of_at_least(slow, size) <= @rules.slow_level {
     :suspend(@pause())
   } else if chance_of_at_least(size - slow, size) <= @rules.normal_level {
     :normal
   } else if size == 32 {
     :inconclusive
   } else {
-    none
+    return none
   }
 
-  expect verdict?.decision == decision
-  Verdict { decision: decided, evidence } = verdict else return
   total = Report { work: @on_trial.sum(r => r.work), micros: @on_trial.sum(r => r.micros) }
-  expect evidence.slow_reports == slow and evidence.normal_reports == size - slow
-  expect evidence.chance == chance_of_at_least(max(slow, size - slow), size)
-  expect evidence.running_time == total.micros * 1us and evidence.observed_pace == total.pace()
-  expect evidence.slow_above == slow_above
-
-  @on_trial.clear()
-  @decisions.push(decided)
-  if decided is :suspend(pause) { @must_wait = pause.micros() }
+  Verdict {
+    decision,
+    evidence: Evidence {
+      slow_reports: slow,
+      normal_reports: size - slow,
+      chance: chance_of_at_least(max(slow, size - slow), size),
+      expected_pace: baseline.pace,
+      slow_above,
+      observed_pace: total.pace(),
+      running_time: total.micros * 1us,
+    },
+  }
 }
 
 table Speed | micros: Int {
@@ -87,7 +151,15 @@ table Speed | micros: Int {
 }
 
 type Work = Int where 0 <= it <= 2
-type Step = reports(Speed, Work, u8) | alternate(u8) | suspend | resume | wait(u16)
+
+type Step =
+  | reports(Speed, Work, u8)
+  | alternate(u8)
+  | erratic(Speed, u8)
+  | suspend
+  | resume
+  | relearn
+  | wait(u16)
 
 type Pair { regulator: Regulator, model: Model, now: MonotonicTime }
 
@@ -107,45 +179,96 @@ fn Pair.resume(edit self) {
   }
 }
 
-fn Pair.report(edit self, speed: Speed, work: Work) {
+fn Pair.report(edit self, micros: Int, work: Work) {
   if @model.must_wait is some(wait) {
     expect @regulator.report(work, @now) fails Refusal.suspended
     @pass(wait)
     @resume()
   }
 
-  @pass(speed.micros)
-  baseline = @regulator.baseline() else panic("it starts with one, and never relearns")
-  slow_above = baseline.pace + max(baseline.pace * 20.0 / 100.0, baseline.pace * baseline.scatter)
-  @model.report(work, slow_above, @regulator.report(work, @now))
+  @pass(micros)
+  expect @regulator.report(work, @now) == @model.report(work)
+  @expect_agreement()
 }
 
-test "the regulator agrees with a plain model" (steps: List<Step>, is_hasty: Bool) {
-  rules = Policy {
-    min_pause: 3ms,
-    max_pause: 100ms,
-    slow_level: if is_hasty { 0.3 } else { 0.05 },
-    relearn_after: none,
+fn Pair.expect_agreement(self) {
+  expect @regulator.baseline() == @model.baseline and @regulator.next_pause == @model.pause()
+  expect @regulator.suspended_until().map(end => max((end - @now).micros(), 0)) == @model.must_wait
+}
+
+fn Pair.run(edit self, step: Step) {
+  match step {
+    :reports(speed, work, count) => for _ in 0..count % 40 { @report(speed.micros, work) }
+    :alternate(count) => for n in 0..count % 40 {
+      @report(if n % 2 == 0 { Speed.slow.micros } else { Speed.usual.micros }, 1)
+    }
+    :erratic(speed, seed) => {
+      var rng = random.new(seed)
+      for _ in 0..40 { @report(speed.micros * rng.between(60, 140) / 100, 1) }
+    }
+    :suspend => {
+      @regulator.suspend(@now)
+      @model.must_wait = @model.must_wait else 0
+    }
+    :resume => @resume()
+    :relearn => {
+      @regulator.relearn()
+      @model.relearn()
+    }
+    :wait(micros) => @pass(micros)
   }
 
-  now = MonotonicTime.distant_past()
-  regulator = Regulator.with_baseline(now, polite.Baseline { pace: 1000.0, scatter: 0.0 }, rules)
-  var pair = Pair { regulator, model: Model { rules }, now }
-  for step in steps {
-    match step {
-      :reports(speed, work, count) => for _ in 0..count % 40 { pair.report(speed, work) }
-      :alternate(count) => for n in 0..count % 40 {
-        pair.report(if n % 2 == 0 { :slow } else { :usual }, 1)
-      }
-      :suspend => {
-        pair.regulator.suspend(pair.now)
-        pair.model.must_wait = pair.model.must_wait else 0
-      }
-      :resume => pair.resume()
-      :wait(micros) => pair.pass(micros)
-    }
+  @expect_agreement()
+}
 
-    expect (pair.regulator.suspended_until() is none) == (pair.model.must_wait is none)
+// Each setting is on both sides of its default. Some levels are exactly a p-value, and the pauses
+// can add up to exactly 9 ms.
+fn any_policy(edit rng: random.Rng) -> Policy {
+  levels = [0.05, 0.2, 0.3, 0.499, 0.25, 0.03125, 0.001, 1e-9]
+  limits: [Duration?; 4] = [none, 1us, 9ms, 250ms]
+  Policy {
+    min_pause: 3ms,
+    max_pause: [3ms, 12ms, 100ms][rng.below(3)],
+    tolerance_percent: [1, 10, 20, 50, 200][rng.below(5)],
+    slow_level: levels[rng.below(levels.size)],
+    normal_level: levels[rng.below(levels.size)],
+    relearn_after: limits[rng.below(limits.size)],
+  }
+}
+
+fn any_pair(edit rng: random.Rng) -> Pair {
+  rules = any_policy(edit rng)
+  now = MonotonicTime.distant_past()
+  if rng.below(3) == 0 {
+    model = Model { rules, baseline: none }
+    return Pair { regulator: Regulator.new(now, rules), model, now }
+  }
+
+  baseline = Baseline { pace: 1000.0, scatter: [0.0, 0.3][rng.below(2)] }
+  regulator = Regulator.with_baseline(now, baseline, rules)
+  Pair { regulator, model: Model { rules, baseline }, now }
+}
+
+test "the regulator agrees with a plain model" (steps: List<Step>, seed: Int) {
+  var rng = random.new(seed), pair = any_pair(edit rng)
+  for step in steps { pair.run(step) }
+}
+
+// Generated lists are short, and seldom get through probation or a second relearning.
+test "the regulator agrees with a plain model over a long run" {
+  var rng = random.new(each(0..100)), pair = any_pair(edit rng)
+  for _ in 0..60 {
+    speed = Speed.all[rng.below(Speed.all.size)]
+    count = u8(rng.below(40))
+    pair.run(match rng.below(16) {
+      0 => :relearn
+      1 | 2 => :suspend
+      3 => :resume
+      4 | 5 => :wait(u16(rng.below(5000)))
+      6 | 7 => :alternate(count)
+      8..=11 => :erratic(speed, u8(rng.below(256)))
+      else => :reports(speed, rng.below(3), count)
+    })
   }
 }
 
