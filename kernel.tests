@@ -72,6 +72,26 @@ test "an indexer yields to a search, whichever resource they share" {
   expect rulings.last()?.verdict.decision == :normal
 }
 
+// Unregulated, the indexer is done before the long search starts. The short one costs it a pause,
+// which pushes its last 4 units into the long one.
+test "the time saved is negative when a pause pushes work into a busier time" {
+  (outcome, rulings) = outcome_and_rulings(Workload {
+    foreground: [
+      Job { units: 5, disk: 10ms, starts: 1s },
+      Job { units: 50, disk: 10ms, starts: 2s },
+    ],
+    background: [Job { units: 109, disk: 10ms }],
+  })
+
+  expect pauses(rulings) == [1s]
+  expect outcome.unregulated.foreground == [90ms, 500ms]
+  expect outcome.regulated.foreground == [90ms, 540ms]
+  expect outcome.foreground_time_saved() == -40ms
+
+  // The pause runs from 1.1 s to exactly 2.1 s, and 4 units then alternate with the search's.
+  expect outcome.regulated.background == [2180ms]
+}
+
 test "a task isn't suspended for a resource that it doesn't use" {
   (outcome, rulings) = outcome_and_rulings(Workload {
     foreground: [Job { units: 1000, memory: 10ms, starts: 1s }],
@@ -160,4 +180,18 @@ test "regulation loses no work, and every pause is served in full" (
     expect at - verdict.evidence.running_time >= free_at[task]
     free_at[task] = if verdict.decision is :suspend(pause) { at + pause } else { at }
   }
+}
+
+test "steady tasks that have the machine to themselves are never suspended" (
+  background: [SmallJob; 3],
+) {
+  (_, rulings) = outcome_and_rulings(
+    Workload {
+      foreground: [],
+      background: background.map(small => SmallJob { ..small, jitter: 0 }.job()),
+    },
+    Policy { tolerance_percent: 1, slow_level: 0.499 },
+  )
+
+  expect rulings.all(ruling => ruling.verdict.decision == :normal)
 }
