@@ -87,11 +87,13 @@ pub type Regulator {
   claim @policy.min_pause <= @next_pause <= @policy.max_pause
   claim @trial.tally.size() < sign_test.max_reports and @trial.running_time >= 0s
   claim every pub method except [report] { @next_pause == old @next_pause }
+  claim every pub method { identical(@policy, old @policy) }
 
 // Starts to regulate a task that's running at `now`.
 pub fn Regulator.new(now: MonotonicTime, rules: Policy = Policy {}) -> Regulator {
   claim result.next_pause == rules.min_pause and result.suspended_until() is none
   claim result.trial.tally.size() == 0
+  claim identical(result.policy, rules) and result.baseline() is none
   claim never allocates
 
   Regulator {
@@ -116,6 +118,12 @@ pub fn Regulator.with_baseline(
     result.next_pause == rules.min_pause
       and result.suspended_until() is none
       and result.trial.tally.size() == 0
+  }
+
+  claim succeeds
+    == (0.0 < baseline.pace < F64.infinity() and 0.0 <= baseline.scatter < F64.infinity())
+  claim if succeeds {
+    identical(result.policy, rules) and identical(result.baseline(), baseline)
   }
 
   if not baseline.is_valid() { fail InvalidBaseline {} }
@@ -151,7 +159,23 @@ pub fn Regulator.report(edit self, work: Size, now: MonotonicTime) -> Verdict? f
     }
   }
 
+  // Once the pace is known, every report that has one is counted, and on the right side.
+  spec tally = before.tally_with(work, now)
+  claim if succeeds {
+    match result {
+      none => @trial.tally == tally
+      some(Verdict { evidence, .. }) => evidence.describes(tally, before)
+    }
+  }
+
+  // A verdict comes when the caller's levels justify it, and no later.
   claim if succeeds and result is some(verdict) { verdict.is_justified(@policy) }
+  claim if succeeds and tally != before.trial.tally {
+    (result?.decision is some(:suspend(_)))
+        == (tally.slow > tally.normal and tally.chance() <= @policy.slow_level)
+      and (result?.decision == :normal)
+        == (tally.normal > tally.slow and tally.chance() <= @policy.normal_level)
+  }
 
   // The only time that's added to the evidence is that since the last report or `resume`.
   claim if succeeds and result is some(verdict) {
@@ -300,6 +324,39 @@ fn Trial.evidence(self, expected_pace: Pace, slow_above: Pace) -> Evidence {
 
 spec fn counts_at_most_one_more(before: Tally, slow: Int, normal: Int) -> Bool {
   slow >= before.slow and normal >= before.normal and slow + normal <= before.size() + 1
+}
+
+// The pace of a report that's made at `now`, or none if it has to be merged into the next.
+spec fn Regulator.pace_of(self, work: Size, now: MonotonicTime) -> Pace? {
+  units = @untimed_work + F64(work)
+  time = @stopwatch.counted + (now - @stopwatch.latest)
+  if units == 0.0 or time == 0s { none } else { F64(time.micros()) / units }
+}
+
+spec fn slowest_normal_pace(baseline: Baseline, rules: Policy) -> Pace {
+  tolerated = baseline.pace * F64(rules.tolerance_percent) / 100.0
+  baseline.pace + max(tolerated, baseline.pace * baseline.scatter)
+}
+
+// The counts since the last verdict, including a report that's made at `now`.
+spec fn Regulator.tally_with(self, work: Size, now: MonotonicTime) -> Tally {
+  tally = @trial.tally
+  baseline = @baseline() else return tally
+  sample = @pace_of(work, now) else return tally
+  if sample > slowest_normal_pace(baseline, @policy) {
+    Tally { ..tally, slow: tally.slow + 1 }
+  } else {
+    Tally { ..tally, normal: tally.normal + 1 }
+  }
+}
+
+spec fn Evidence.describes(self, tally: Tally, judge: Regulator) -> Bool {
+  judge.baseline() is some(baseline)
+    and @slow_reports == tally.slow
+    and @normal_reports == tally.normal
+    and identical(@chance, tally.chance())
+    and identical(@expected_pace, baseline.pace)
+    and identical(@slow_above, slowest_normal_pace(baseline, judge.policy))
 }
 
 spec fn Verdict.is_justified(self, rules: Policy) -> Bool {
