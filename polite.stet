@@ -94,6 +94,7 @@ pub fn Regulator.new(now: MonotonicTime, rules: Policy = Policy {}) -> Regulator
   claim result.next_pause == rules.min_pause and result.suspended_until() is none
   claim result.trial.tally.size() == 0
   claim identical(result.policy, rules) and result.baseline() is none
+  claim result.latest() == now and result.unjudged_time() == 0s
   claim never allocates
 
   Regulator {
@@ -118,6 +119,8 @@ pub fn Regulator.with_baseline(
     result.next_pause == rules.min_pause
       and result.suspended_until() is none
       and result.trial.tally.size() == 0
+      and result.latest() == now
+      and result.unjudged_time() == 0s
   }
 
   claim succeeds
@@ -185,6 +188,17 @@ pub fn Regulator.report(edit self, work: Size, now: MonotonicTime) -> Verdict? f
       and @trial.running_time == 0s
   }
 
+  // With no verdict, that time waits for the next one, unless it went into learning the first pace.
+  spec time = before.stopwatch.counted + (now - before.stopwatch.latest)
+  spec has_pace = before.pace_of(work, now) is not none
+  spec time_on_trial = if has_pace and before.baseline() is not none { time } else { 0s }
+  claim if succeeds and result is none {
+    @stopwatch.counted == (if has_pace { 0s } else { time })
+      and @trial.running_time == before.trial.running_time + time_on_trial
+  }
+
+  claim if succeeds { @stopwatch.latest == now }
+
   // Only a slow verdict suspends a task, and only a verdict changes its next pause.
   claim if succeeds {
     match result?.decision {
@@ -244,7 +258,13 @@ pub fn Regulator.suspend(edit self, now: MonotonicTime) fails Refusal {
     @suspended_until() == max(now, (old self).suspended_until() else now)
   }
 
+  // A task that was running keeps the time that it ran, and one that wasn't gains none.
   claim if (old self).suspended_until() is not none { @stopwatch.counted == old @stopwatch.counted }
+  claim if succeeds and (old self).suspended_until() is none {
+    @stopwatch.counted == old @stopwatch.counted + (now - old @stopwatch.latest)
+  }
+
+  claim if succeeds { @stopwatch.latest == now }
   claim never allocates
 
   if now < @stopwatch.latest { fail :clock_went_back }
@@ -321,6 +341,14 @@ fn Trial.evidence(self, expected_pace: Pace, slow_above: Pace) -> Evidence {
 }
 
 // The claims above are written in terms of these definitions, which are never compiled.
+
+// The latest time that the regulator was given.
+internal spec fn Regulator.latest(self) -> MonotonicTime { @stopwatch.latest }
+
+// The running time up to `latest` that no verdict has used.
+internal spec fn Regulator.unjudged_time(self) -> Duration {
+  @trial.running_time + @stopwatch.counted
+}
 
 spec fn counts_at_most_one_more(before: Tally, slow: Int, normal: Int) -> Bool {
   slow >= before.slow and normal >= before.normal and slow + normal <= before.size() + 1

@@ -1,5 +1,5 @@
 // Laws about several calls. This file is only here for its proofs, and users can't import it.
-import ./polite { Policy, Regulator }
+import ./polite { Policy, Regulator, Verdict }
 
 // Whatever came before a verdict, the one report that follows it can't suspend the task.
 pub fn one_report_never_suspends(
@@ -35,4 +35,52 @@ pub fn length_of_suspension_is_ignored(
   proof_only(
     identical(prompt_verdict, delayed_verdict) and identical(prompt.baseline(), delayed.baseline())
   )
+}
+
+pub type Call = report(Size) | suspend | resume | relearn
+
+// Whatever a caller does, a verdict's running time is exactly how long the caller let the task run
+// since the last verdict. It can only be less if some of that went into learning a pace.
+pub fn only_running_time_is_counted(
+  start: MonotonicTime,
+  rules: Policy,
+  calls: [(MonotonicTime, Call)],
+) -> Bool {
+  claim result
+
+  var regulator = Regulator.new(start, rules)
+  var latest = start, ran = 0s, is_running = true, knew_pace = false
+  for (now, call) in calls {
+    invariant regulator.latest() == latest and (regulator.suspended_until() is none) == is_running
+    invariant regulator.unjudged_time() <= ran
+    invariant if knew_pace {
+      regulator.unjudged_time() == ran and regulator.baseline() is not none
+    }
+
+    var verdict: Verdict? = none
+    match call {
+      :report(work) => verdict = regulator.report(work, now) catch _ { continue }
+      :suspend => regulator.suspend(now) catch _ { continue }
+      :resume => regulator.resume(now) catch _ { continue }
+      :relearn => {
+        regulator.relearn()
+        knew_pace = false
+        continue
+      }
+    }
+
+    if is_running { ran += now - latest }
+    latest = now
+    is_running = call != :suspend and verdict?.decision is not some(:suspend(_))
+    if verdict is some(Verdict { evidence, .. }) {
+      if evidence.running_time > ran or (knew_pace and evidence.running_time != ran) {
+        return false
+      }
+
+      ran = 0s
+      knew_pace = regulator.baseline() is not none
+    }
+  }
+
+  true
 }
