@@ -350,6 +350,13 @@ internal spec fn Regulator.unjudged_time(self) -> Duration {
   @trial.running_time + @stopwatch.counted
 }
 
+// Whether two regulators differ only in what their clocks read.
+internal spec fn Regulator.is_like(self, other: Regulator) -> Bool {
+  identical(self, Regulator { ..other, stopwatch: @stopwatch })
+    and @stopwatch.counted == other.stopwatch.counted
+    and (@suspended_until() is none) == (other.suspended_until() is none)
+}
+
 spec fn counts_at_most_one_more(before: Tally, slow: Int, normal: Int) -> Bool {
   slow >= before.slow and normal >= before.normal and slow + normal <= before.size() + 1
 }

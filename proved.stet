@@ -84,3 +84,68 @@ pub fn only_running_time_is_counted(
 
   true
 }
+
+// A stretch of running. It ends in a report of its work, or with none, in a call of `suspend`.
+pub data Stint { relearns_first: Bool, running_time: Duration, work: Size? }
+  where running_time >= 0s
+
+// A stint that two tasks both run, and how long each waits before it if it's suspended.
+pub data SharedStint { stint: Stint, waits: (Duration, Duration) }
+
+// However long each suspension lasts, every later verdict, its evidence and the baseline are the
+// same. This fails only if a call is refused, as when a wait is shorter than its pause, or if the
+// clock runs out.
+pub fn suspensions_never_change_a_verdict(
+  regulator: Regulator,
+  now: MonotonicTime,
+  future: [SharedStint],
+) -> ProofOnly<Bool> {
+  claim if succeeds { result }
+
+  var first = Task { regulator, now }, second = Task { regulator, now }
+  share_a_future(edit first, edit second, future)
+}
+
+// Whether the tasks have the same verdict and the same baseline after each stint.
+fn share_a_future(edit first: Task, edit second: Task, future: [SharedStint]) -> ProofOnly<Bool> {
+  proved require first.is_like(second)
+  claim if succeeds { result }
+
+  var agreed: ProofOnly<Bool> = proof_only(true)
+  for SharedStint { stint, waits } in future {
+    invariant agreed and first.is_like(second)
+
+    first_verdict = first.run(stint, waits.0)
+    second_verdict = second.run(stint, waits.1)
+    agreed = proof_only(
+      agreed
+        and identical(first_verdict, second_verdict)
+        and identical(first.regulator.baseline(), second.regulator.baseline())
+    )
+  }
+
+  agreed
+}
+
+type Task { regulator: Regulator, now: MonotonicTime }
+
+spec fn Task.is_like(self, other: Task) -> Bool {
+  @regulator.is_like(other.regulator)
+    and @now - @regulator.latest() == other.now - other.regulator.latest()
+}
+
+pub data EndOfClock {}
+
+fn Task.run(edit self, stint: Stint, wait: Duration) -> Verdict? {
+  if @regulator.suspended_until() is not none {
+    @now += wait
+    @regulator.resume(@now)
+  }
+
+  if stint.relearns_first { @regulator.relearn() }
+  @now += stint.running_time
+  if @now == MonotonicTime.distant_future() { fail EndOfClock {} }
+  if stint.work is some(work) { return @regulator.report(work, @now) }
+  @regulator.suspend(@now)
+  none
+}
