@@ -216,6 +216,27 @@ pub fn Regulator.report(edit self, work: Size, now: MonotonicTime) -> Verdict? f
       or (@baseline() is none and @suspended_until() is not none)
   }
 
+  // Any other verdict leaves no trace of its reports for a later one to learn from.
+  claim if succeeds and result is some(verdict) and verdict.decision != :normal {
+    identical(@learner, Learner.new())
+      or (before.baseline() is some(known) and @learner.is_back_at(known))
+  }
+
+  // The pace is dropped just when the pauses since the last normal verdict reach the caller's
+  // limit.
+  claim if succeeds and before.baseline() is not none {
+    match result?.decision {
+      some(:suspend(pause)) => if @policy.relearn_after is some(limit)
+          and before.paused_since_normal + pause >= limit {
+        @baseline() is none and @paused_since_normal == 0s
+      } else {
+        @baseline() is not none and @paused_since_normal == before.paused_since_normal + pause
+      }
+      some(:normal) => @baseline() is not none and @paused_since_normal == 0s
+      some(:inconclusive) | none => @paused_since_normal == before.paused_since_normal
+    }
+  }
+
   claim never allocates
   claim terminates
 
@@ -298,6 +319,7 @@ pub fn Regulator.resume(edit self, now: MonotonicTime) fails Refusal {
 // work that has a different cost. It doesn't end a pause, or change the next one.
 pub fn Regulator.relearn(edit self) {
   claim identical(@stopwatch, old @stopwatch) and @trial.tally.size() == 0
+  claim @baseline() is none and @paused_since_normal == 0s
 
   @learner = Learner.new()
   @trial = Trial {}
@@ -355,6 +377,14 @@ internal spec fn Regulator.is_like(self, other: Regulator) -> Bool {
   identical(self, Regulator { ..other, stopwatch: @stopwatch })
     and @stopwatch.counted == other.stopwatch.counted
     and (@suspended_until() is none) == (other.suspended_until() is none)
+}
+
+// Whether two regulators differ only in their clocks and in the reports that await a verdict.
+internal spec fn Regulator.has_same_past(self, other: Regulator) -> Bool {
+  identical(@policy, other.policy)
+    and identical(@baseline(), other.baseline())
+    and @next_pause == other.next_pause
+    and @paused_since_normal == other.paused_since_normal
 }
 
 spec fn counts_at_most_one_more(before: Tally, slow: Int, normal: Int) -> Bool {

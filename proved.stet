@@ -1,5 +1,5 @@
 // Laws about several calls. This file is only here for its proofs, and users can't import it.
-import ./polite { Policy, Regulator, Verdict }
+import ./polite { Decision, Policy, Regulator, Verdict }
 
 // Whatever came before a verdict, the one report that follows it can't suspend the task.
 pub fn one_report_never_suspends(
@@ -104,6 +104,45 @@ pub fn suspensions_never_change_a_verdict(
 
   var first = Task { regulator, now }, second = Task { regulator, now }
   share_a_future(edit first, edit second, future)
+}
+
+pub data Report { work: Size, at: MonotonicTime }
+
+// Two tasks start alike, and are each suspended on reports of their own, or each reach an
+// inconclusive verdict. Whatever those reports were, every later verdict and baseline is the same
+// for both, so nothing was learned from them.
+pub fn rejected_reports_are_never_learned(
+  regulator: Regulator,
+  first_reports: [Report],
+  second_reports: [Report],
+  future: [SharedStint],
+) -> ProofOnly<Bool> {
+  require regulator.baseline() is not none
+  claim if succeeds { result }
+
+  (first_task, first_decision) = try_until_verdict(regulator, first_reports)
+  (second_task, second_decision) = try_until_verdict(regulator, second_reports)
+  if first_decision != second_decision or first_decision == :normal { fail NotRejectedAlike {} }
+
+  var first = copy first_task, second = copy second_task
+  share_a_future(edit first, edit second, future)
+}
+
+pub data NotRejectedAlike {}
+
+fn try_until_verdict(start: Regulator, reports: [Report]) -> (Task, Decision) {
+  proved require start.baseline() is not none
+
+  var regulator = copy start
+  for Report { work, at } in reports {
+    invariant regulator.has_same_past(start)
+
+    if regulator.report(work, at) is some(verdict) {
+      return (Task { regulator, now: at }, verdict.decision)
+    }
+  }
+
+  fail NotRejectedAlike {}
 }
 
 // Whether the tasks have the same verdict and the same baseline after each stint.

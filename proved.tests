@@ -20,3 +20,17 @@ fn eventful_future() -> List<SharedStint> {
 test "the law about suspensions covers a history with several" {
   expect suspensions_never_change_a_verdict(calibrated(), start, eventful_future()) succeeds
 }
+
+fn alternating(even_time: Duration, odd_time: Duration) -> List<Report> {
+  List.filled_by(32, n => Report {
+    work: 1,
+    at: start + even_time * (n / 2 + 1) + odd_time * ((n + 1) / 2),
+  })
+}
+
+test "the law about rejected reports covers slow tests and inconclusive ones" {
+  odd_time = each(30ms, 10ms)
+  first = alternating(20ms, odd_time)
+  second = alternating(1h, odd_time)
+  expect rejected_reports_are_never_learned(calibrated(), first, second, eventful_future()) succeeds
+}

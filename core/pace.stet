@@ -72,6 +72,15 @@ pub fn Learner.baseline(self) -> Baseline? {
   }
 }
 
+// Whether it holds this baseline and no trace of any report since, with all of its probation to
+// serve.
+pub spec fn Learner.is_back_at(self, baseline: Baseline) -> Bool {
+  @stage is :tracking(tracking)
+    and identical(tracking.accepted, baseline)
+    and identical(tracking.proposed, baseline)
+    and tracking.probation_left == 8
+}
+
 pub fn Learner.observe(edit self, sample: Pace) {
   claim if (old self).baseline() is not none { identical(@baseline(), (old self).baseline()) }
 
