@@ -387,12 +387,21 @@ internal spec fn Regulator.has_same_past(self, other: Regulator) -> Bool {
     and @paused_since_normal == other.paused_since_normal
 }
 
+internal spec fn Regulator.knows_only_paces(self, quickest: Pace, slowest: Pace) -> Bool {
+  @learner.is_within(quickest, slowest)
+}
+
+// Whether no slow report is on trial, and no work or time waits to be merged into the next report.
+internal spec fn Regulator.has_clean_slate(self) -> Bool {
+  @trial.tally.slow == 0 and identical(@untimed_work, 0.0) and @stopwatch.counted == 0s
+}
+
 spec fn counts_at_most_one_more(before: Tally, slow: Int, normal: Int) -> Bool {
   slow >= before.slow and normal >= before.normal and slow + normal <= before.size() + 1
 }
 
 // The pace of a report that's made at `now`, or none if it has to be merged into the next.
-spec fn Regulator.pace_of(self, work: Size, now: MonotonicTime) -> Pace? {
+internal spec fn Regulator.pace_of(self, work: Size, now: MonotonicTime) -> Pace? {
   units = @untimed_work + F64(work)
   time = @stopwatch.counted + (now - @stopwatch.latest)
   if units == 0.0 or time == 0s { none } else { F64(time.micros()) / units }
@@ -404,7 +413,7 @@ spec fn slowest_normal_pace(baseline: Baseline, rules: Policy) -> Pace {
 }
 
 // The counts since the last verdict, including a report that's made at `now`.
-spec fn Regulator.tally_with(self, work: Size, now: MonotonicTime) -> Tally {
+internal spec fn Regulator.tally_with(self, work: Size, now: MonotonicTime) -> Tally {
   tally = @trial.tally
   baseline = @baseline() else return tally
   sample = @pace_of(work, now) else return tally

@@ -1,5 +1,6 @@
 // Laws about several calls. This file is only here for its proofs, and users can't import it.
-import ./polite { Decision, Policy, Regulator, Verdict }
+import ./core/pace { Baseline, is_in_range, is_near_range }
+import ./polite { Decision, Pace, Policy, Regulator, Verdict }
 
 // Whatever came before a verdict, the one report that follows it can't suspend the task.
 pub fn one_report_never_suspends(
@@ -143,6 +144,69 @@ fn try_until_verdict(start: Regulator, reports: [Report]) -> (Task, Decision) {
   }
 
   fail NotRejectedAlike {}
+}
+
+pub data Batch { work: Size, running_time: Duration } where work > 0 and running_time > 0s
+
+spec fn Batch.pace(self) -> Pace { F64(@running_time.micros()) / F64(@work) }
+
+// Under any policy, a task whose paces differ by no more than nine tenths of the tolerance is never
+// suspended. The last tenth is room for rounding.
+pub fn steady_task_is_never_suspended(
+  start: MonotonicTime,
+  rules: Policy,
+  batches: [Batch],
+  quickest: Pace,
+  slowest: Pace,
+) -> Bool {
+  proved require slowest <= quickest * (1.0 + 0.009 * F64(rules.tolerance_percent))
+  proved require every batch in batches { is_in_range(batch.pace(), quickest, slowest) }
+  claim if succeeds { result } else { fails EndOfClock }
+
+  var regulator = Regulator.new(start, rules), now = start
+  for batch in batches {
+    invariant regulator.knows_only_paces(quickest, slowest)
+    invariant regulator.has_clean_slate() and regulator.suspended_until() is none
+    invariant regulator.latest() == now
+
+    now += batch.running_time
+    if now == MonotonicTime.distant_future() { fail EndOfClock {} }
+    prove is_in_range(batch.pace(), quickest, slowest)
+    proof pace_is_its_own(regulator, batch, now)
+    if regulator.baseline() is some(baseline) {
+      proof tolerance_covers(baseline, rules.tolerance_percent, batch.pace(), quickest, slowest)
+    }
+
+    prove regulator.tally_with(batch.work, now).slow == 0
+    _ = regulator.report(batch.work, now)
+    prove regulator.knows_only_paces(quickest, slowest)
+    if regulator.suspended_until() is not none { return false }
+  }
+
+  true
+}
+
+proof fn pace_is_its_own(regulator: Regulator, batch: Batch, now: MonotonicTime) {
+  require regulator.has_clean_slate(), now - regulator.latest() == batch.running_time
+  claim identical(regulator.pace_of(batch.work, now), batch.pace())
+
+  prove F64(batch.work) >= 1.0
+  prove identical(0.0 + F64(batch.work), F64(batch.work))
+}
+
+proof fn tolerance_covers(
+  baseline: Baseline,
+  percent: Int,
+  sample: Pace,
+  quickest: Pace,
+  slowest: Pace,
+) {
+  require percent >= 1, slowest <= quickest * (1.0 + 0.009 * F64(percent))
+  require is_in_range(sample, quickest, slowest), is_near_range(baseline.pace, quickest, slowest)
+  claim not (sample > baseline.slow_above(percent))
+
+  spec tolerated = baseline.pace * F64(percent) / 100.0
+  prove sample <= baseline.pace + tolerated
 }
 
 // Whether the tasks have the same verdict and the same baseline after each stint.

@@ -72,17 +72,17 @@ pub fn Learner.baseline(self) -> Baseline? {
   }
 }
 
-// Whether it holds this baseline and no trace of any report since, with all of its probation to
-// serve.
-pub spec fn Learner.is_back_at(self, baseline: Baseline) -> Bool {
-  @stage is :tracking(tracking)
-    and identical(tracking.accepted, baseline)
-    and identical(tracking.proposed, baseline)
-    and tracking.probation_left == 8
-}
-
 pub fn Learner.observe(edit self, sample: Pace) {
   claim if (old self).baseline() is not none { identical(@baseline(), (old self).baseline()) }
+
+  // The learned pace never leaves the range of the reports that it's learned from.
+  claim every quickest: Pace {
+    every slowest: Pace {
+      if is_in_range(sample, quickest, slowest) and (old self).is_within(quickest, slowest) {
+        @is_within(quickest, slowest)
+      }
+    }
+  }
 
   if edit @stage is :tracking(tracking) {
     tracking.add(sample)
@@ -115,6 +115,17 @@ pub fn Learner.reject(edit self) {
 }
 
 fn Tracking.add(edit self, sample: Pace) {
+  claim identical(@accepted, old @accepted)
+  claim every quickest: Pace {
+    every slowest: Pace {
+      if is_in_range(sample, quickest, slowest)
+          and is_near_range(@accepted.pace, quickest, slowest)
+          and is_near_range(old @proposed.pace, quickest, slowest) {
+        is_near_range(@proposed.pace, quickest, slowest)
+      }
+    }
+  }
+
   // Each report pulls from where the last one left the pace. If they all pulled from the accepted
   // pace, a test of more than 8 would carry it past them, and one of more than 16 would leave it
   // further away than it began.
@@ -127,8 +138,16 @@ fn Tracking.add(edit self, sample: Pace) {
 
 // Returns the first baseline if this was the last sample needed.
 fn Calibration.add(edit self, sample: F32) -> Baseline? {
+  spec before = old self
+  claim @size == before.size + (if result is none { 1 } else { 0 })
+  claim every i in 0..=Int(before.size) { before.had_or_is(@sorted[i], sample) }
+  claim if result is some(first) { @size == 30 and identical(first.pace, F64(@sorted[15])) }
+
   var at = Int(@size)
   while at > 0 and @sorted[at - 1] > sample {
+    invariant every i in 0..at { identical(@sorted[i], before.sorted[i]) }
+    invariant every i in at + 1..=Int(@size) { identical(@sorted[i], before.sorted[i - 1]) }
+
     @sorted[at] = @sorted[at - 1]
     at -= 1
   }
@@ -142,4 +161,40 @@ fn Calibration.add(edit self, sample: F32) -> Baseline? {
   median = F64(@sorted[calibration_reports / 2])
   quartile = F64(@sorted[calibration_reports / 4])
   Baseline { pace: median, scatter: (1.0 - quartile / median) * scatter_per_quartile }
+}
+
+// Claims are written in terms of these definitions, which are never compiled.
+
+// Whether it holds this baseline and no trace of any report since, with all of its probation to
+// serve.
+pub spec fn Learner.is_back_at(self, baseline: Baseline) -> Bool {
+  @stage is :tracking(tracking)
+    and identical(tracking.accepted, baseline)
+    and identical(tracking.proposed, baseline)
+    and tracking.probation_left == 8
+}
+
+// Whether every pace that it holds lies between these two, give or take rounding.
+pub spec fn Learner.is_within(self, quickest: Pace, slowest: Pace) -> Bool {
+  match @stage {
+    :calibrating(calibration) => every i in 0..Int(calibration.size) {
+      is_near_range(F64(calibration.sorted[i]), quickest, slowest)
+    }
+    :tracking(tracking) => is_near_range(tracking.accepted.pace, quickest, slowest)
+      and is_near_range(tracking.proposed.pace, quickest, slowest)
+  }
+}
+
+pub spec fn is_near_range(pace: Pace, quickest: Pace, slowest: Pace) -> Bool {
+  quickest * 0.9999 <= pace <= slowest * 1.0001
+}
+
+// Proofs about rounding need limits. No Size of work in a Duration has a pace outside 1e-20 to
+// 1e20.
+pub spec fn is_in_range(sample: Pace, quickest: Pace, slowest: Pace) -> Bool {
+  1e-20 <= quickest <= sample <= slowest <= 1e20 and slowest <= 1000.0 * quickest
+}
+
+spec fn Calibration.had_or_is(self, pace: F32, sample: F32) -> Bool {
+  identical(pace, sample) or any i in 0..Int(@size) { identical(pace, @sorted[i]) }
 }
