@@ -32,6 +32,10 @@ pub data Outcome { regulated: Timings, unregulated: Timings }
 // How much less time the foreground jobs took in all, thanks to regulation. It's negative if
 // regulation pushed background work into a time that was busier still.
 pub fn Outcome.foreground_time_saved(self) -> Duration {
+  claim if @regulated.foreground_total >= 0s and @unregulated.foreground_total >= 0s {
+    @regulated.foreground_total.micros() + result.micros() == @unregulated.foreground_total.micros()
+  }
+
   @unregulated.foreground_total - @regulated.foreground_total
 }
 
@@ -130,6 +134,10 @@ fn Turns.end_turn(edit self, task: Size, now: Duration) -> Verdict? {
 fn clock(now: Duration) -> MonotonicTime { MonotonicTime.distant_past() + now }
 
 fn timings(hardware: Machine, foreground: [Duration], background: [Duration]) -> Timings {
+  claim if succeeds {
+    result.foreground_total.micros() == result.foreground.sum(time => time.micros())
+  }
+
   var foreground_total = 0s
   for time in foreground { foreground_total = checked_sum(foreground_total, time) }
 
