@@ -189,9 +189,6 @@ pub fn steady_task_is_never_suspended(
 proof fn pace_is_its_own(regulator: Regulator, batch: Batch, now: MonotonicTime) {
   require regulator.has_clean_slate(), now - regulator.latest() == batch.running_time
   claim identical(regulator.pace_of(batch.work, now), batch.pace())
-
-  prove F64(batch.work) >= 1.0
-  prove identical(0.0 + F64(batch.work), F64(batch.work))
 }
 
 proof fn tolerance_covers(
@@ -204,9 +201,6 @@ proof fn tolerance_covers(
   require percent >= 1, slowest <= quickest * (1.0 + 0.009 * F64(percent))
   require is_in_range(sample, quickest, slowest), is_near_range(baseline.pace, quickest, slowest)
   claim not (sample > baseline.slow_above(percent))
-
-  spec tolerated = baseline.pace * F64(percent) / 100.0
-  prove sample <= baseline.pace + tolerated
 }
 
 // Whether the tasks have the same verdict and the same baseline after each stint.

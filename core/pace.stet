@@ -145,9 +145,6 @@ fn Calibration.add(edit self, sample: F32) -> Baseline? {
 
   var at = Int(@size)
   while at > 0 and @sorted[at - 1] > sample {
-    invariant every i in 0..at { identical(@sorted[i], before.sorted[i]) }
-    invariant every i in at + 1..=Int(@size) { identical(@sorted[i], before.sorted[i - 1]) }
-
     @sorted[at] = @sorted[at - 1]
     at -= 1
   }
