@@ -3,6 +3,7 @@
 ## Open questions
 - **Whose figure is "the foreground time saved"?** A regulator can't see the foreground, so it could only guess. The simulated kernel measures it instead, by running the same workload with and without regulation. It's one figure for a run, not one for each verdict, and it's negative if regulation did harm.
 - **What if the task itself becomes slower for good?** From its reports alone, that looks just like contention that never ends. After 8 hours of pauses with no verdict of normal pace, the regulator learns the pace afresh. A caller can change that time, or turn it off.
+- **Should a brief quick spell be learned?** It is, since it looks like a crowded machine going quiet. But then the task's old pace looks like contention. With the default policy, a task that's alone and makes 30 reports at twice its usual speed, as from a warm cache, is then paused for the whole 8 hours. Learning quick paces more slowly would make that rarer, and a crowded start slower to correct.
 
 ## Rules that must always hold
 1. A task is never suspended on the strength of one slow report.

@@ -39,7 +39,7 @@ The first 31 reports teach it the task's pace, and it follows gradual changes af
 |-|-|-|
 | `min_pause`, `max_pause` | 1s, 64s | The first pause, and the ceiling for its doubling |
 | `tolerance_percent` | 20 | How much longer than expected a report may take and still be normal. An erratic task is allowed more. |
-| `slow_level`, `normal_level` | 0.05, 0.2 | The test's significance levels, for each look at the counts. Five slow reports in a row suspend a task, and three normal ones clear it. |
+| `slow_level`, `normal_level` | 0.05, 0.2 | The test's significance levels, for each look at the counts. A test that begins with five slow reports suspends a task, and one that begins with three normal ones clears it. |
 | `relearn_after` | 8h | How much pausing with no normal verdict means that the task itself has become slower, or `none` |
 
 It can only see contention that slows the task by more than the tolerance. A task that starts on a busy machine with no saved baseline learns the crowded pace, and corrects it once the machine is quiet.
@@ -66,10 +66,22 @@ fn main() {
 demo/main.stet is a fuller example, and bench/main.stet times the package. Build one as in `stet build demo/main.stet -o tmp/demo`. On one core, a report took about 30 ns, and a simulated week with 7,000 searches took about 5 s.
 
 ## What's proved
-- **One slow report never suspends a task.** A suspension needs at least two slow reports, more slow than normal, and a p-value within the chosen level. No report is counted twice.
-- **Time spent suspended is never counted.** Resuming adds nothing to a task's running time, and its next report gets the same verdict and evidence however long it was suspended.
-- **Pauses double exactly up to the ceiling.** The first is the minimum, a normal verdict returns to the minimum, and nothing else changes them. A task can't report or resume until its pause is over.
-- A report that ends in a suspension leaves the learned pace as it was, or drops it to be learned afresh.
-- A refused call changes nothing. The regulator never panics, and `new`, `report`, `suspend` and `resume` never allocate.
+These hold for any policy. The laws about several calls are in proved.stet.
 
-The rest is only tested: the p-values themselves (against exact binomial sums), which reports count as slow and when a verdict comes (against a plain model), how the pace is learned under noise and contention, and all of the simulated kernel, including the time saved. A `Policy`'s and a `Job`'s ranges are checked at run time, and a value outside them panics where it's made.
+- **One slow report never suspends a task.** A suspension needs at least two slow reports, more slow than normal, and a p-value within the chosen level. No report is counted twice.
+- **Reports are judged by your policy and baseline.** Once the pace is known, each report with work and time counts as slow just if it's beyond both the tolerance and the task's scatter. A slow or normal verdict comes as soon as its level is met, with those counts as its evidence.
+- **Time spent suspended is never counted.** However long each suspension lasts, every later verdict, its evidence and the baseline are the same. A verdict's running time is exactly the time that the task ran since the last one, or less if the pace was still being learned for some of it.
+- **Pauses double exactly up to the ceiling.** The first is the minimum, a normal verdict returns to the minimum, and nothing else changes them. A task can't report or resume until its pause is over.
+- **The reports of a slow or inconclusive test are never learned.** Whatever they were, every later verdict and baseline is the same. The regulator drops its pace just when the pauses since the last normal verdict or relearning reach `relearn_after`.
+- **A steady task is never suspended.** That's proved for a task that starts from `Regulator.new` and only calls `report`, each time with some work and some time. Its paces may differ by up to nine tenths of the tolerance, which is 18% by default, and at most a thousandfold.
+- A refused call changes nothing. The regulator never panics, and `new`, `report`, `suspend` and `resume` never allocate.
+- In the kernel, only the last step is proved: adding up the foreground jobs' times, and subtracting one total from the other.
+
+The clock ends after 18,000 years, and a pause that would pass its end stops there.
+
+## What's only tested
+- **The p-values,** against exact binomial sums for every possible count. The proofs take them as given.
+- **What pace and scatter are learned,** an evidence's `observed_pace`, and merging reports that have no work or no time. A plain model that learns for itself has to give the same verdicts and baselines, over generated calls and policies. How well that copes with noise and contention is tested on fixed seeds.
+- **The simulated kernel's times,** and so that no work is lost and that the time saved is the true difference. A plain model of its queues has to give the same timings and verdicts, over generated workloads. A script also checks every verdict of a simulated day.
+
+A `Policy`'s and a `Job`'s ranges are checked at run time, and a value outside them panics where it's made.

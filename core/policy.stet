@@ -11,8 +11,8 @@ pub data Policy {
   // A report is slow if its work took more than this much longer than the learned pace predicts.
   // The regulator allows more for a task whose own pace varies by more.
   tolerance_percent: Percent = 20,
-  // The sign test's levels. By default, five slow reports in a row suspend a task, and three normal
-  // ones clear it.
+  // The sign test's levels. By default, a test that begins with five slow reports suspends a task,
+  // and one that begins with three normal ones clears it.
   slow_level: Significance = 0.05,
   normal_level: Significance = 0.2,
   // A task that has become slower for good looks just like one under contention that never ends.
