@@ -293,3 +293,31 @@ test "a steady task isn't suspended when its tests are long" {
     expect task.regulator.suspended_until() is none
   }
 }
+
+// Makes reports that each take up to `jitter` more or less than `usual`, as a fraction of it, and
+// returns the total of the pauses that they earn.
+fn Task.time_paused(
+  edit self,
+  reports: Size,
+  usual: Duration,
+  jitter: F64,
+  edit rng: random.Rng,
+) -> Duration {
+  spread = (F64(usual.micros()) * jitter).to_int() else panic("the jitter is finite")
+  var paused = 0s
+  for _ in 0..reports {
+    if @work_for(usual + rng.between(-spread, spread) * 1us)?.decision is some(:suspend(pause)) {
+      paused += pause
+      @resume_after(pause)
+    }
+  }
+
+  paused
+}
+
+// About one report in five is still within the tolerance, so now and then three come together.
+test "a task that has become slower for good is learned afresh, though some tests pass by luck" {
+  var task = calibrated_task(), rng = random.new(1)
+  expect task.time_paused(20_000, 13_600us, 0.2, edit rng) < 8h + 2m
+  expect task.regulator.baseline()?.pace is some(pace) and 12_000.0 < pace < 15_000.0
+}
