@@ -387,6 +387,12 @@ internal spec fn Regulator.has_same_past(self, other: Regulator) -> Bool {
     and @paused_since_normal == other.paused_since_normal
 }
 
+// Whether the task has been paused for this long since its pace was last confirmed, and if at all,
+// has passed this many tests since the last that it didn't.
+internal spec fn Regulator.is_in_doubt(self, paused: Duration, passed: Int) -> Bool {
+  @paused_since_normal == paused and (paused == 0s or @learner.has_served(passed))
+}
+
 internal spec fn Regulator.knows_only_paces(self, quickest: Pace, slowest: Pace) -> Bool {
   @learner.is_within(quickest, slowest)
 }

@@ -321,3 +321,25 @@ test "a task that has become slower for good is learned afresh, though some test
   expect task.time_paused(20_000, 13_600us, 0.2, edit rng) < 8h + 2m
   expect task.regulator.baseline()?.pace is some(pace) and 12_000.0 < pace < 15_000.0
 }
+
+type Misfit = work_became_slower | quick_spell_ended | saved_baseline_is_stale
+
+// However the regulator came to expect too much of it, a task that's alone gets going again. The
+// extra hour is for the pauses that an erratic task earns by chance.
+test "a pace that no longer fits costs a task little more than `relearn_after`" {
+  jitter = each(0.0, 0.1, 0.2, 0.5, 1.0)
+  percent = each(110, 125, 140, 170, 200, 300, 400)
+  var task = new_task(), rng = random.new(percent)
+  usual = 10ms * percent / 100
+  match each(Misfit.all) {
+    :work_became_slower => _ = task.time_paused(500, 10ms, jitter, edit rng)
+    :quick_spell_ended => {
+      _ = task.time_paused(500, usual, jitter, edit rng)
+      _ = task.time_paused(500, 10ms, jitter, edit rng)
+    }
+    :saved_baseline_is_stale =>
+      task.regulator = Regulator.with_baseline(task.now, Baseline { pace: 10_000.0, scatter: 0.0 })
+  }
+
+  expect task.time_paused(20_000, usual, jitter, edit rng) < 9h
+}

@@ -1,6 +1,6 @@
 // Laws about several calls. This file is only here for its proofs, and users can't import it.
 import ./core/pace { Baseline, is_in_range, is_near_range }
-import ./polite { Decision, Pace, Policy, Regulator, Verdict }
+import ./polite { Decision, InvalidBaseline, Pace, Policy, Regulator, Verdict }
 
 // Whatever came before a verdict, the one report that follows it can't suspend the task.
 pub fn one_report_never_suspends(
@@ -81,6 +81,53 @@ pub fn only_running_time_is_counted(
       ran = 0s
       knew_pace = regulator.baseline() is not none
     }
+  }
+
+  true
+}
+
+// A task is never paused for `relearn_after` on the strength of a pace that nothing confirms, and a
+// pace is never dropped sooner. Luck can pass a test or two, so it takes nine in a row to confirm
+// one.
+pub fn unconfirmed_pace_is_dropped_at_the_limit(
+  start: MonotonicTime,
+  rules: Policy,
+  saved: Baseline?,
+  calls: [(MonotonicTime, Call)],
+) -> Bool {
+  claim if succeeds { result } else { fails InvalidBaseline }
+
+  var regulator = Regulator.new(start, rules), paused = 0s, passed = 0
+  if saved is some(baseline) { regulator = Regulator.with_baseline(start, baseline, rules) }
+  for (now, call) in calls {
+    invariant identical(regulator.policy, rules) and regulator.is_in_doubt(paused, passed)
+
+    knew_pace = regulator.baseline() is not none
+    var verdict: Verdict? = none
+    match call {
+      :report(work) => verdict = regulator.report(work, now) catch _ { continue }
+      :suspend => regulator.suspend(now) catch _ { continue }
+      :resume => regulator.resume(now) catch _ { continue }
+      :relearn => {
+        regulator.relearn()
+        paused = 0s
+        continue
+      }
+    }
+
+    match verdict?.decision {
+      some(:suspend(pause)) => {
+        paused += pause
+        passed = 0
+      }
+      some(:inconclusive) => passed = 0
+      some(:normal) => passed = min(passed + 1, 9)
+      none => {}
+    }
+
+    is_due = rules.relearn_after is some(limit) and paused >= limit
+    if is_due != (knew_pace and regulator.baseline() is none) { return false }
+    if is_due or passed == 9 { paused = 0s }
   }
 
   true

@@ -171,6 +171,11 @@ pub spec fn Learner.is_back_at(self, baseline: Baseline) -> Bool {
     and tracking.probation_left == 8
 }
 
+// Whether it has served this many tests of its probation.
+pub spec fn Learner.has_served(self, tests: Int) -> Bool {
+  @stage is :tracking(tracking) and tracking.probation_left == 8 - tests
+}
+
 // Whether every pace that it holds lies between these two, give or take rounding.
 pub spec fn Learner.is_within(self, quickest: Pace, slowest: Pace) -> Bool {
   match @stage {
