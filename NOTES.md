@@ -2,7 +2,7 @@
 
 ## Open questions
 - **Whose figure is "the foreground time saved"?** A regulator can't see the foreground, so it could only guess. The simulated kernel measures it instead, by running the same workload with and without regulation. It's one figure for a run, not one for each verdict, and it's negative if regulation did harm.
-- **What if the task itself becomes slower for good?** From its reports alone, that looks just like contention that never ends. After 8 hours of pauses with no verdict of normal pace, the regulator learns the pace afresh. A caller can change that time, or turn it off.
+- **What if the task itself becomes slower for good?** From its reports alone, that looks just like contention that never ends. After 8 hours of pauses without nine normal verdicts in a row, the regulator learns the pace afresh. A caller can change that time, or turn it off.
 - **Should a brief quick spell be learned?** It is, since it looks like a crowded machine going quiet. But then the task's old pace looks like contention. With the default policy, a task that's alone and makes 30 reports at twice its usual speed, as from a warm cache, is then paused for the whole 8 hours. Learning quick paces more slowly would make that rarer, and a crowded start slower to correct.
 
 ## Rules that must always hold
@@ -13,6 +13,7 @@
 5. The reports that got a task suspended are never learned as its normal pace.
 6. Regulation only delays background work: none is lost, and a task that's left alone at a steady pace is never suspended.
 7. The foreground time saved is the true difference between the same work with and without regulation.
+8. A pace that no longer fits is given up after `relearn_after` of pauses, even if some tests pass by luck.
 
 ## Other rules
 - A report with no work, or no running time, is merged into the next one.

@@ -40,7 +40,7 @@ The first 31 reports teach it the task's pace, and it follows gradual changes af
 | `min_pause`, `max_pause` | 1s, 64s | The first pause, and the ceiling for its doubling |
 | `tolerance_percent` | 20 | How much longer than expected a report may take and still be normal. An erratic task is allowed more. |
 | `slow_level`, `normal_level` | 0.05, 0.2 | The test's significance levels, for each look at the counts. A test that begins with five slow reports suspends a task, and one that begins with three normal ones clears it. |
-| `relearn_after` | 8h | How much pausing with no normal verdict means that the task itself has become slower, or `none` |
+| `relearn_after` | 8h | How much pausing, without nine normal verdicts in a row, means that the task itself has become slower, or `none` |
 
 It can only see contention that slows the task by more than the tolerance. A task that starts on a busy machine with no saved baseline learns the crowded pace, and corrects it once the machine is quiet.
 
@@ -72,7 +72,8 @@ These hold for any policy. The laws about several calls are in proved.stet.
 - **Reports are judged by your policy and baseline.** Once the pace is known, each report with work and time counts as slow just if it's beyond both the tolerance and the task's scatter. A slow or normal verdict comes as soon as its level is met, with those counts as its evidence.
 - **Time spent suspended is never counted.** However long each suspension lasts, every later verdict, its evidence and the baseline are the same. A verdict's running time is exactly the time that the task ran since the last one, or less if the pace was still being learned for some of it.
 - **Pauses double exactly up to the ceiling.** The first is the minimum, a normal verdict returns to the minimum, and nothing else changes them. A task can't report or resume until its pause is over.
-- **The reports of a slow or inconclusive test are never learned.** Whatever they were, every later verdict and baseline is the same. The regulator drops its pace just when the pauses since the last normal verdict or relearning reach `relearn_after`.
+- **The reports of a slow or inconclusive test are never learned.** Whatever they were, every later verdict and baseline is the same.
+- **A pace that no longer fits is given up.** The regulator drops it just when the pauses add up to `relearn_after`. They're counted from the last nine normal verdicts in a row, or the last relearning.
 - **A steady task is never suspended.** That's proved for a task that starts from `Regulator.new` and only calls `report`, each time with some work and some time. Its paces may differ by up to nine tenths of the tolerance, which is 18% by default, and at most a thousandfold.
 - A refused call changes nothing. The regulator never panics, and `new`, `report`, `suspend` and `resume` never allocate.
 - In the kernel, only the last step is proved: adding up the foreground jobs' times, and subtracting one total from the other.

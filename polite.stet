@@ -77,7 +77,8 @@ pub type Regulator {
   pub readonly policy: Policy,
   // How long the next slow verdict will suspend the task for.
   pub readonly next_pause: Duration,
-  paused_since_normal: Duration,
+  // The total of the pauses since a test confirmed the pace, which one on probation doesn't.
+  paused_since_confirmed: Duration,
   learner: Learner,
   stopwatch: Stopwatch,
   // Work that was reported before any running time had passed.
@@ -100,7 +101,7 @@ pub fn Regulator.new(now: MonotonicTime, rules: Policy = Policy {}) -> Regulator
   Regulator {
     policy: rules,
     next_pause: rules.min_pause,
-    paused_since_normal: 0s,
+    paused_since_confirmed: 0s,
     learner: Learner.new(),
     stopwatch: Stopwatch.new(now),
     untimed_work: 0.0,
@@ -222,18 +223,19 @@ pub fn Regulator.report(edit self, work: Size, now: MonotonicTime) -> Verdict? f
       or (before.baseline() is some(known) and @learner.is_back_at(known))
   }
 
-  // The pace is dropped just when the pauses since the last normal verdict reach the caller's
-  // limit.
+  // The pace is dropped just when the pauses since it was last confirmed reach the caller's limit.
   claim if succeeds and before.baseline() is not none {
     match result?.decision {
       some(:suspend(pause)) => if @policy.relearn_after is some(limit)
-          and before.paused_since_normal + pause >= limit {
-        @baseline() is none and @paused_since_normal == 0s
+          and before.paused_since_confirmed + pause >= limit {
+        @baseline() is none and @paused_since_confirmed == 0s
       } else {
-        @baseline() is not none and @paused_since_normal == before.paused_since_normal + pause
+        @baseline() is not none and @paused_since_confirmed == before.paused_since_confirmed + pause
       }
-      some(:normal) => @baseline() is not none and @paused_since_normal == 0s
-      some(:inconclusive) | none => @paused_since_normal == before.paused_since_normal
+      some(:normal) => @baseline() is not none
+        and @paused_since_confirmed
+          == (if before.learner.is_on_probation() { before.paused_since_confirmed } else { 0s })
+      some(:inconclusive) | none => @paused_since_confirmed == before.paused_since_confirmed
     }
   }
 
@@ -319,11 +321,11 @@ pub fn Regulator.resume(edit self, now: MonotonicTime) fails Refusal {
 // work that has a different cost. It doesn't end a pause, or change the next one.
 pub fn Regulator.relearn(edit self) {
   claim identical(@stopwatch, old @stopwatch) and @trial.tally.size() == 0
-  claim @baseline() is none and @paused_since_normal == 0s
+  claim @baseline() is none and @paused_since_confirmed == 0s
 
   @learner = Learner.new()
   @trial = Trial {}
-  @paused_since_normal = 0s
+  @paused_since_confirmed = 0s
 }
 
 fn Regulator.act_on(edit self, finding: sign_test.Finding) -> Decision {
@@ -333,13 +335,13 @@ fn Regulator.act_on(edit self, finding: sign_test.Finding) -> Decision {
       @next_pause = min(pause * 2, @policy.max_pause)
       @stopwatch.stop(pause)
       @learner.reject()
-      @paused_since_normal += pause
-      if @policy.relearn_after is some(limit) and @paused_since_normal >= limit { @relearn() }
+      @paused_since_confirmed += pause
+      if @policy.relearn_after is some(limit) and @paused_since_confirmed >= limit { @relearn() }
       :suspend(pause)
     }
     :normal => {
       @next_pause = @policy.min_pause
-      @paused_since_normal = 0s
+      if not @learner.is_on_probation() { @paused_since_confirmed = 0s }
       @learner.accept()
       :normal
     }
@@ -384,13 +386,13 @@ internal spec fn Regulator.has_same_past(self, other: Regulator) -> Bool {
   identical(@policy, other.policy)
     and identical(@baseline(), other.baseline())
     and @next_pause == other.next_pause
-    and @paused_since_normal == other.paused_since_normal
+    and @paused_since_confirmed == other.paused_since_confirmed
 }
 
 // Whether the task has been paused for this long since its pace was last confirmed, and if at all,
 // has passed this many tests since the last that it didn't.
 internal spec fn Regulator.is_in_doubt(self, paused: Duration, passed: Int) -> Bool {
-  @paused_since_normal == paused and (paused == 0s or @learner.has_served(passed))
+  @paused_since_confirmed == paused and (paused == 0s or @learner.has_served(passed))
 }
 
 internal spec fn Regulator.knows_only_paces(self, quickest: Pace, slowest: Pace) -> Bool {

@@ -182,10 +182,18 @@ test "spells of contention with calm between them never add up to relearning" {
   var task = calibrated_task(Policy { relearn_after: 7s })
   for _ in 0..10 {
     expect task.decisions(2, 30ms) == [:suspend(1s), :suspend(2s)]
-    expect task.decisions(1, 10ms) == [:normal]
+    expect task.decisions(9, 10ms) == List.filled(9, Decision.normal)
   }
 
   expect task.regulator.baseline()?.pace == 10_000.0
+}
+
+test "fewer than nine normal verdicts in a row reset the pause, but don't put off relearning" {
+  var task = calibrated_task(Policy { relearn_after: 4s })
+  expect task.decisions(2, 30ms) == [:suspend(1s), :suspend(2s)]
+  expect task.decisions(each(1, 8), 10ms).all(decision => decision == :normal)
+  expect task.decisions(1, 30ms) == [:suspend(1s)]
+  expect task.regulator.baseline() is none
 }
 
 test "relearning can be turned off" {
@@ -207,7 +215,7 @@ test "the pauses before relearning don't count toward the next relearning" {
   _ = task.decisions(if is_announced { 2 } else { 3 }, 30ms)
   if is_announced { task.regulator.relearn() }
 
-  // No normal verdict comes between, since that would clear the count too.
+  // No normal verdicts come between, since those could clear the count too.
   for _ in 0..31 { expect task.work_for(30ms) is none }
   for _ in 0..3 {
     expect task.regulator.baseline()?.pace == 30_000.0

@@ -92,6 +92,11 @@ pub fn Learner.observe(edit self, sample: Pace) {
   }
 }
 
+// Whether a test that passed now might have passed by luck, so that it would confirm nothing.
+pub fn Learner.is_on_probation(self) -> Bool {
+  @stage is :tracking(tracking) and tracking.probation_left > 0
+}
+
 // Learns from the reports since the last verdict, unless it's on probation.
 pub fn Learner.accept(edit self) {
   if edit @stage is :tracking(tracking) {

@@ -16,7 +16,7 @@ pub data Policy {
   slow_level: Significance = 0.05,
   normal_level: Significance = 0.2,
   // A task that has become slower for good looks just like one under contention that never ends.
-  // Once its pauses since the last normal verdict add up to this, its pace is learned afresh. With
-  // none, it never is.
+  // Once its pauses add up to this, without nine normal verdicts in a row between them, its pace is
+  // learned afresh. With none, it never is.
   relearn_after: Duration? = 8h,
 } where 0s < min_pause <= max_pause and (relearn_after is not some(limit) or limit > 0s)

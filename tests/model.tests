@@ -39,18 +39,19 @@ fn Model.pass(edit self, micros: Int) {
   @must_wait = @must_wait.map(wait => max(wait - micros, 0))
 }
 
-fn pauses_since_normal(decisions: [Decision]) -> List<Duration> {
-  since = decisions.find_last_where(decision => decision == :normal) else -1
-  decisions[since + 1..].filter_map(decision => if decision is :suspend(pause) {
-    pause
-  } else {
-    none
-  })
+// The pauses since there were last this many normal verdicts in a row.
+fn pauses_since_normal(decisions: [Decision], in_a_row: Int) -> List<Duration> {
+  var since = decisions.size
+  while since > 0 and decisions[..since].last_items(in_a_row).any(decision => decision != :normal) {
+    since -= 1
+  }
+
+  decisions[since..].filter_map(decision => if decision is :suspend(pause) { pause } else { none })
 }
 
 // The minimum, times two for each suspension since the last normal verdict, up to the ceiling.
 fn Model.pause(self) -> Duration {
-  doublings = pauses_since_normal(@decisions).size
+  doublings = pauses_since_normal(@decisions, 1).size
   min(@rules.min_pause * (1 << min(doublings, 40)), @rules.max_pause)
 }
 
@@ -104,7 +105,7 @@ fn Model.report(edit self, work: Int) -> Verdict? {
   }
 
   @on_trial.clear()
-  paused = pauses_since_normal(recent).sum(pause => pause.micros())
+  paused = pauses_since_normal(recent, 9).sum(pause => pause.micros())
   if @rules.relearn_after is some(limit) and paused >= limit.micros() { @relearn() }
   verdict
 }
