@@ -120,6 +120,16 @@ test "several background tasks all yield to the foreground" {
   expect outcome.regulated.foreground_total < 11s and outcome.unregulated.foreground_total > 39s
 }
 
+test "an indexer with some jitter isn't held up on an idle machine" {
+  (outcome, _) = outcome_and_rulings(Workload {
+    foreground: [],
+    background: [Job { units: 180_000, disk: 10ms, jitter_percent: 30 }],
+    seed: each(0..4),
+  })
+
+  expect outcome.regulated.background[0] - outcome.unregulated.background[0] < 15s
+}
+
 // The indexer slows by about 40%, so some of its tests pass by luck.
 test "half an hour of mild contention isn't learned as normal" {
   (_, rulings) = outcome_and_rulings(Workload {
