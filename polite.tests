@@ -292,6 +292,33 @@ test "an erratic task is seldom suspended when it's alone, and usually when it's
   expect crowded / 50 >= 90
 }
 
+// Returns the time that a task on an idle machine is paused for, as a percentage of the time that
+// it runs. Its noise is scaled down by `spread`.
+fn percent_lost_alone(noise: Noise, spread: F64, seed: Int) -> F64 {
+  var task = new_task(), rng = random.new(seed), ran = 0s, paused = 0s
+  while ran < 10m {
+    seconds = 0.01 * (1.0 + (noise.draw(edit rng) - 1.0) * spread)
+    time = Duration.from_float_seconds(seconds) else panic("a draw is finite")
+    ran += time
+    if task.work_for(time)?.decision is some(:suspend(pause)) {
+      paused += pause
+      task.resume_after(pause)
+    }
+  }
+
+  100.0 * paused.float_seconds() / ran.float_seconds()
+}
+
+// A pause is far longer than a test, so a few wrong verdicts can cost a lot of time. Noise with a
+// long tail earns more of them. This takes the median, since an unlucky first pace can cost any
+// amount up to `relearn_after`.
+test "a typical task that's alone loses little time, however erratic it is" {
+  (noise, limit) = each((Noise.even, 1.0), (Noise.log_normal, 3.0), (Noise.exponential, 10.0))
+  spread = each(0.2, 0.4, 0.6, 0.8, 1.0)
+  losses = List.filled_by(7, seed => percent_lost_alone(noise, spread, seed))
+  expect losses.sorted_by(loss => loss)[3] < limit
+}
+
 // At this level a test takes 30 reports, which are all learned at once. A pace of 10/3 ms doesn't
 // fit the F32 that it's first kept in, so there's a small error for them to correct.
 test "a steady task isn't suspended when its tests are long" {
