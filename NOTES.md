@@ -3,7 +3,7 @@
 ## Open questions
 - **Whose figure is "the foreground time saved"?** A regulator can't see the foreground, so it could only guess. The simulated kernel measures it instead, by running the same workload with and without regulation. It's one figure for a run, not one for each verdict, and it's negative if regulation did harm.
 - **What if the task itself becomes slower for good?** From its reports alone, that looks just like contention that never ends. After 8 hours of pauses without nine normal verdicts in a row, the regulator learns the pace afresh. A caller can change that time, or turn it off.
-- **Should a brief quick spell be learned?** It is, since it looks like a crowded machine going quiet. But then the task's old pace looks like contention. With the default policy, a task that's alone and makes 30 reports at twice its usual speed, as from a warm cache, is then paused for the whole 8 hours. Learning quick paces more slowly would make that rarer, and a crowded start slower to correct.
+- **Should a brief quick spell be learned?** It is, since it looks like a crowded machine going quiet. But then the task's old pace looks like contention. With the default policy, a task that's alone and makes about 130 reports at twice its usual speed, as from a warm cache, is then paused for the whole 8 hours. Learning quick paces more slowly would make that rarer, and a crowded start slower to correct.
 
 ## Rules that must always hold
 1. A task is never suspended on the strength of one slow report.
@@ -18,7 +18,7 @@
 ## Other rules
 - A report with no work, or no running time, is merged into the next one.
 - A test that's undecided after 32 reports is inconclusive. The task runs on, and its next pause stays as it was.
-- Only tests that end as normal are learned from, and one report moves the pace by at most 1/64, and never past itself. After a slow or inconclusive verdict, the next 8 normal ones aren't learned from.
+- Only tests that end as normal are learned from, and one report moves the pace by at most 1/256, and never past itself. After a slow or inconclusive verdict, the next 8 normal ones aren't learned from.
 - Relearning doesn't reset the next pause. Only a normal verdict does.
 - A time that's earlier than one already given is refused, and so is resuming a task that's running.
 - In the kernel, each resource serves requests in the order they arrive. Ties go to the foreground, and then to the job that's listed first.

@@ -42,7 +42,7 @@ The first 31 reports teach it the task's pace, and it follows gradual changes af
 | `slow_level`, `normal_level` | 0.05, 0.2 | The test's significance levels, for each look at the counts. A test that begins with five slow reports suspends a task, and one that begins with three normal ones clears it. |
 | `relearn_after` | 8h | How much pausing, without nine normal verdicts in a row, means that the task itself has become slower, or `none` |
 
-It can only see contention that slows the task by more than the tolerance. A task that starts on a busy machine with no saved baseline learns the crowded pace, and corrects it once the machine is quiet.
+It can only see contention that slows the task by more than the tolerance. A task that starts on a busy machine with no saved baseline learns the crowded pace, and corrects it once the machine has been quiet for a few hundred reports.
 
 ## Measuring the time saved
 The module `kernel` simulates a disk and a memory bus. It runs your workload with and without regulation, gives you each verdict, and measures the difference to the foreground.

@@ -201,6 +201,19 @@ test "relearning can be turned off" {
   expect not task.decisions(1000, 30ms).has(:normal)
 }
 
+test "a hundred quick reports don't make the usual pace look like contention" {
+  var task = calibrated_task()
+  for _ in 0..100 { _ = task.work_for(5ms) }
+  expect task.decisions(200, 10ms).all(decision => decision == :normal)
+}
+
+test "a task that starts on a busy machine yields after 200 reports on a quiet one" {
+  var task = new_task()
+  for _ in 0..100 { _ = task.work_for(20ms) }
+  for _ in 0..200 { _ = task.work_for(10ms) }
+  expect task.decisions(2, 20ms) == [:suspend(1s), :suspend(2s)]
+}
+
 test "a task can announce a new kind of work" {
   var task = calibrated_task()
   for _ in 0..4 { _ = task.work_for(30ms) }

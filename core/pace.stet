@@ -1,7 +1,7 @@
 // Learns how long a task takes for a unit of work when nothing is in its way, in a fixed record.
 //
 // The sign test needs the median and not the mean, so the first estimate is the median of a few
-// reports, and after that no one report can move it by more than 1/64.
+// reports, and after that no one report can move it by more than 1/256.
 
 // The microseconds of running time that one unit of work takes, so a larger pace is slower.
 pub type Pace = F64
@@ -10,9 +10,10 @@ pub type Pace = F64
 // suspended.
 pub const calibration_reports = 31
 
-// A report pulls the pace an eighth of the way toward itself, and counts as at most an eighth away
-// from it.
-const gain = 0.125
+// A report pulls the pace 1/32 of the way toward itself, and counts as at most an eighth away from
+// it. With a larger gain, an erratic task's pace wanders. Once it's too quick, tests fail, and
+// probation then holds it there.
+const gain = 1.0 / 32.0
 const reach = 0.125
 
 // The scatter is a running mean of three times each report's shortfall from the pace. That puts
@@ -131,9 +132,8 @@ fn Tracking.add(edit self, sample: Pace) {
     }
   }
 
-  // Each report pulls from where the last one left the pace. If they all pulled from the accepted
-  // pace, a test of more than 8 would carry it past them, and one of more than 16 would leave it
-  // further away than it began.
+  // Each report pulls from where the last one left the pace, so that no test, however long, can
+  // carry it past them.
   limit = @accepted.pace * reach
   @proposed.pace += max(-limit, min(sample - @proposed.pace, limit)) * gain
 

@@ -14,8 +14,8 @@ test "the first pace is the median of the first 31 reports" (samples: [u16; 31])
   expect learner.baseline()?.pace == F64(samples.sorted()[15])
 }
 
-test "one wild report moves the pace by only 1/64" {
-  (sample, expected) = each((1e12, 65.0), (1e-12, 63.0))
+test "one wild report moves the pace by only 1/256" {
+  (sample, expected) = each((1e12, 64.25), (1e-12, 63.75))
   var learner = calibrated(64.0)
   learner.observe(sample)
   expect learner.baseline()?.pace == 64.0
@@ -48,12 +48,12 @@ test "after a rejection, eight tests have to pass before one is learned" {
     learner.accept()
   }
 
-  expect learner.baseline()?.pace == 65.0
+  expect learner.baseline()?.pace == 64.25
 }
 
 test "a pace that was learned under contention gives way to the true one" {
   var learner = calibrated(300.0)
-  for _ in 0..50 {
+  for _ in 0..200 {
     for _ in 0..3 { learner.observe(100.0) }
     learner.accept()
   }

@@ -5,6 +5,6 @@ test "the demo shows its verdicts and the time saved" {
   code = with Console = edit stdout, Log = FakeLog.new() { main() }
   expect code == 0
   output = stdout.out.utf8_lossy()
-  expect output.contains("20.1 s  suspend for 1s     9 slow, 2 normal, p = 0.033")
-  expect output.ends_with("Foreground time saved: 23.2 s\n")
+  expect output.contains("20.1 s  suspend for 1s     5 slow, 0 normal, p = 0.031")
+  expect output.ends_with("Foreground time saved: 23.4 s\n")
 }

@@ -64,7 +64,7 @@ fn first_baseline(reports: [Report]) -> Baseline {
 fn baseline_after(before: Baseline, reports: [Report]) -> Baseline {
   var pace = before.pace, scatter = before.scatter
   for report in reports {
-    pace += ((report.pace() - pace) / 8.0).clamp(-before.pace / 64.0, before.pace / 64.0)
+    pace += ((report.pace() - pace) / 32.0).clamp(-before.pace / 256.0, before.pace / 256.0)
     shortfall = if report.pace() < before.pace { 1.0 - report.pace() / before.pace } else { 0.0 }
     scatter += (3.0 * shortfall - before.scatter) / 64.0
   }
