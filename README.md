@@ -42,7 +42,7 @@ The first 31 reports teach it the task's pace, and it follows gradual changes af
 | `slow_level`, `normal_level` | 0.05, 0.2 | The test's significance levels, for each look at the counts. A test that begins with five slow reports suspends a task, and one that begins with three normal ones clears it. |
 | `relearn_after` | 8h | How much pausing, without nine normal verdicts in a row, means that the task itself has become slower, or `none` |
 
-It can only see contention that slows the task by more than the tolerance. A task that starts on a busy machine with no saved baseline learns the crowded pace, and corrects it once the machine has been quiet for a few hundred reports.
+It can only see contention that slows the task by more than the tolerance, and it learns a load that builds up in smaller steps as the normal pace. A task that starts on a busy machine with no saved baseline learns the crowded pace, and corrects it once the machine has been quiet for a few hundred reports. Pauses aren't saved with a baseline, so if you carry one between short runs, set `relearn_after` to less than a run.
 
 ## Measuring the time saved
 The module `kernel` simulates a disk and a memory bus. It runs your workload with and without regulation, gives you each verdict, and measures the difference to the foreground.
@@ -73,7 +73,7 @@ These hold for any policy. The laws about several calls are in proved.stet.
 - **Time spent suspended is never counted.** However long each suspension lasts, every later verdict, its evidence and the baseline are the same. A verdict's running time is exactly the time that the task ran since the last one, or less if the pace was still being learned for some of it.
 - **Pauses double exactly up to the ceiling.** The first is the minimum, a normal verdict returns to the minimum, and nothing else changes them. A task can't report or resume until its pause is over.
 - **The reports of a slow or inconclusive test are never learned.** Whatever they were, every later verdict and baseline is the same.
-- **A pace that no longer fits is given up.** The regulator drops it just when the pauses add up to `relearn_after`. They're counted from the last nine normal verdicts in a row, or the last relearning.
+- **Relearning comes just at its limit.** The regulator drops its pace just when the pauses add up to `relearn_after`. They're counted from the last nine normal verdicts in a row, or the last relearning.
 - **A steady task is never suspended.** That's proved for a task that starts from `Regulator.new` and only calls `report`, each time with some work and some time. Its paces may differ by up to nine tenths of the tolerance, which is 18% by default, and at most a thousandfold.
 - A refused call changes nothing. The regulator never panics, and `new`, `report`, `suspend` and `resume` never allocate.
 - In the kernel, only the last step is proved: adding up the foreground jobs' times, and subtracting one total from the other.
@@ -82,7 +82,7 @@ The clock ends after 18,000 years, and a pause that would pass its end stops the
 
 ## What's only tested
 - **The p-values,** against exact binomial sums for every possible count. The proofs take them as given.
-- **What pace and scatter are learned,** an evidence's `observed_pace`, and merging reports that have no work or no time. A plain model that learns for itself has to give the same verdicts and baselines, over generated calls and policies. How well that copes with noise and contention is tested on fixed seeds.
+- **What pace and scatter are learned,** an evidence's `observed_pace`, and merging reports that have no work or no time. A plain model that learns for itself has to give the same verdicts and baselines, over generated calls and policies. How well that copes with noise and contention is tested on fixed seeds, including how much time a task loses when it's alone. That's typically under 1% with even noise, and under 10% with a long tail, but an unlucky first pace can cost all of `relearn_after`.
 - **The simulated kernel's times,** and so that no work is lost and that the time saved is the true difference. A plain model of its queues has to give the same timings and verdicts, over generated workloads. A script also checks every verdict of a simulated day.
 
 A `Policy`'s and a `Job`'s ranges are checked at run time, and a value outside them panics where it's made.
