@@ -391,3 +391,37 @@ test "a pace that no longer fits costs a task little more than `relearn_after`" 
 
   expect task.time_paused(20_000, usual, jitter, edit rng) < 9h
 }
+
+// Works at 20 ms a unit, and returns the pauses. The night may end during the last of them.
+fn Task.work_a_night(edit self) -> List<Duration> {
+  morning = @now + 6h
+  var pauses = List<Duration>()
+  while @now < morning {
+    :suspend(pause) = (@work_for(20ms) else continue).decision else continue
+    pauses.push(pause)
+    if @now + pause >= morning { break }
+    @resume_after(pause)
+  }
+
+  pauses
+}
+
+fn restored_task(
+  saved: Baseline = Baseline { pace: 10_000.0, scatter: 0.0 },
+  rules: Policy = Policy {},
+) -> Task {
+  now = MonotonicTime.distant_past()
+  Task { regulator: Regulator.with_baseline(now, saved, rules), now }
+}
+
+fn Task.saved(self) -> Baseline { @regulator.baseline() else panic("there's nothing to save") }
+
+test "a nightly job whose work has become slower gives up its pace on the second night" {
+  var first = restored_task()
+  expect first.work_a_night().size == 342 and first.regulator.suspended_until() is not none
+
+  var second = restored_task(first.saved())
+  pauses = second.work_a_night()
+  expect pauses.size == 119 and pauses[..2] == [1s, 2s]
+  expect second.saved().pace == 20_000.0
+}
