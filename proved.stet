@@ -38,7 +38,13 @@ pub fn length_of_suspension_is_ignored(
   )
 }
 
-pub type Call = report(Size) | suspend | resume | relearn
+pub type Call = report(Size) | suspend | resume | relearn | restart(Policy)
+
+// Ends a run, and starts the next from what it saved, as README.md shows.
+fn next_run(last: Regulator, now: MonotonicTime, rules: Policy) -> Regulator {
+  saved = last.baseline() else return Regulator.new(now, rules)
+  Regulator.with_baseline(now, saved, rules)
+}
 
 // Whatever a caller does, a verdict's running time is exactly how long the caller let the task run
 // since the last verdict. It can only be less if some of that went into learning a pace.
@@ -68,6 +74,13 @@ pub fn only_running_time_is_counted(
         knew_pace = false
         continue
       }
+      :restart(next_rules) => {
+        regulator = next_run(regulator, now, next_rules) catch _ { continue }
+        latest = now
+        ran = 0s
+        is_running = true
+        continue
+      }
     }
 
     if is_running { ran += now - latest }
@@ -88,16 +101,16 @@ pub fn only_running_time_is_counted(
 
 // A task is never paused for `relearn_after` on the strength of a pace that nothing confirms, and a
 // pace is never dropped sooner. Luck can pass a test or two, so it takes nine in a row to confirm
-// one.
+// one. Both counts run on through any restart, and are judged by the policy of the latest run.
 pub fn unconfirmed_pace_is_dropped_at_the_limit(
   start: MonotonicTime,
-  rules: Policy,
+  first_rules: Policy,
   saved: Baseline?,
   calls: [(MonotonicTime, Call)],
 ) -> Bool {
   claim if succeeds { result } else { fails InvalidBaseline }
 
-  var regulator = Regulator.new(start, rules), paused = 0s, passed = 0
+  var rules = first_rules, regulator = Regulator.new(start, rules), paused = 0s, passed = 0
   if saved is some(baseline) { regulator = Regulator.with_baseline(start, baseline, rules) }
   for (now, call) in calls {
     invariant identical(regulator.policy, rules) and regulator.is_in_doubt(paused, passed)
@@ -113,6 +126,11 @@ pub fn unconfirmed_pace_is_dropped_at_the_limit(
         paused = 0s
         continue
       }
+      :restart(next_rules) => {
+        rules = next_rules
+        regulator = next_run(regulator, now, rules)
+        continue
+      }
     }
 
     match verdict?.decision {
@@ -125,7 +143,9 @@ pub fn unconfirmed_pace_is_dropped_at_the_limit(
       none => {}
     }
 
-    is_due = rules.relearn_after is some(limit) and paused >= limit
+    is_due = verdict?.decision is some(:suspend(_))
+      and rules.relearn_after is some(limit)
+      and paused >= limit
     if is_due != (knew_pace and regulator.baseline() is none) { return false }
     if is_due or passed == 9 { paused = 0s }
   }

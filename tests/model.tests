@@ -20,6 +20,8 @@ type Model {
   decisions: List<Decision> = [],
   // How many decisions had been made when the pace was last forgotten.
   forgotten_at: Int = 0,
+  // How many had been made when this run began.
+  restarted_at: Int = 0,
   // While the task is suspended, the microseconds until it may be resumed.
   must_wait: Int? = none,
 }
@@ -49,9 +51,10 @@ fn pauses_since_normal(decisions: [Decision], in_a_row: Int) -> List<Duration> {
   decisions[since..].filter_map(decision => if decision is :suspend(pause) { pause } else { none })
 }
 
-// The minimum, times two for each suspension since the last normal verdict, up to the ceiling.
+// The minimum, times two for each of this run's suspensions since the last normal verdict, up to
+// the ceiling.
 fn Model.pause(self) -> Duration {
-  doublings = pauses_since_normal(@decisions, 1).size
+  doublings = pauses_since_normal(@decisions[@restarted_at..], 1).size
   min(@rules.min_pause * (1 << min(doublings, 40)), @rules.max_pause)
 }
 
@@ -77,6 +80,17 @@ fn Model.relearn(edit self) {
   @first_reports.clear()
   @on_trial.clear()
   @forgotten_at = @decisions.size
+}
+
+// A new run has the same history of decisions, and nothing that was waiting for one.
+fn Model.restart(edit self, rules: Policy) {
+  self = Model {
+    rules,
+    baseline: @baseline,
+    decisions: @decisions,
+    forgotten_at: @forgotten_at,
+    restarted_at: @decisions.size,
+  }
 }
 
 fn Model.report(edit self, work: Int) -> Verdict? {
@@ -106,7 +120,8 @@ fn Model.report(edit self, work: Int) -> Verdict? {
 
   @on_trial.clear()
   paused = pauses_since_normal(recent, 9).sum(pause => pause.micros())
-  if @rules.relearn_after is some(limit) and paused >= limit.micros() { @relearn() }
+  is_at_limit = @rules.relearn_after is some(limit) and paused >= limit.micros()
+  if is_at_limit and verdict.decision is :suspend(_) { @relearn() }
   verdict
 }
 
@@ -161,6 +176,8 @@ type Step =
   | resume
   | relearn
   | wait(u16)
+  // A new run, with the policy that this seed draws, or else the same one.
+  | restart(u8?)
 
 type Pair { regulator: Regulator, model: Model, now: MonotonicTime }
 
@@ -192,6 +209,15 @@ fn Pair.report(edit self, micros: Int, work: Work) {
   @expect_agreement()
 }
 
+fn Pair.restart(edit self, rules: Policy) {
+  @regulator = match @regulator.baseline() {
+    some(saved) => Regulator.with_baseline(@now, saved, rules)
+    none => Regulator.new(@now, rules)
+  }
+
+  @model.restart(rules)
+}
+
 fn Pair.expect_agreement(self) {
   expect @regulator.baseline() == @model.baseline and @regulator.next_pause == @model.pause()
   expect @regulator.suspended_until().map(end => max((end - @now).micros(), 0)) == @model.must_wait
@@ -217,6 +243,11 @@ fn Pair.run(edit self, step: Step) {
       @model.relearn()
     }
     :wait(micros) => @pass(micros)
+    :restart(none) => @restart(@model.rules)
+    :restart(some(seed)) => {
+      var rng = random.new(seed)
+      @restart(any_policy(edit rng))
+    }
   }
 
   @expect_agreement()
@@ -258,7 +289,12 @@ test "the regulator agrees with a plain model" (steps: List<Step>, seed: Int) {
 // Generated lists are short, and seldom get through probation or a second relearning.
 test "the regulator agrees with a plain model over a long run" {
   var rng = random.new(each(0..100)), pair = any_pair(edit rng)
+  has_restarts = each(false, true)
   for _ in 0..60 {
+    if has_restarts and rng.below(3) == 0 {
+      pair.run(:restart(if rng.below(3) == 0 { u8(rng.below(256)) } else { none }))
+    }
+
     speed = Speed.all[rng.below(Speed.all.size)]
     count = u8(rng.below(40))
     pair.run(match rng.below(16) {
