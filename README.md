@@ -30,7 +30,7 @@ fn rebuild_index(batches: Int, index_batch: fn(Int) -> Size) {
 | `report(work, now)` | Returns a verdict once there's enough evidence: `:suspend(pause)`, `:normal` or `:inconclusive`. Its evidence has the counts of slow and normal reports, their p-value, and the expected and observed pace. |
 | `resume(now)` | Says that the task is running again. It's refused until the pause is over. |
 | `suspend(now)` | Says that the task has stopped for another reason, such as having nothing to do. |
-| `baseline()`, `Regulator.with_baseline` | Carry the learned pace over to a later run. |
+| `baseline()`, `Regulator.with_baseline` | Carry the learned pace, and the counts toward relearning it, over to a later run. |
 | `relearn()` | Says that the task has moved on to a different kind of work. |
 
 The first 31 reports teach it the task's pace, and it follows gradual changes after that. Each later report is slow or normal, and a sign test weighs the two counts until one is too far ahead to be chance. Pass a `Policy` to `Regulator.new` to change any of these:
@@ -42,7 +42,36 @@ The first 31 reports teach it the task's pace, and it follows gradual changes af
 | `slow_level`, `normal_level` | 0.05, 0.2 | The test's significance levels, for each look at the counts. A test that begins with five slow reports suspends a task, and one that begins with three normal ones clears it. |
 | `relearn_after` | 8h | How much pausing, without nine normal verdicts in a row, means that the task itself has become slower, or `none` |
 
-It can only see contention that slows the task by more than the tolerance, and it learns a load that builds up in smaller steps as the normal pace. A task that starts on a busy machine with no saved baseline learns the crowded pace, and corrects it once the machine has been quiet for a few hundred reports. Pauses aren't saved with a baseline, so if you carry one between short runs, set `relearn_after` to less than a run.
+It can only see contention that slows the task by more than the tolerance, and it learns a load that builds up in smaller steps as the normal pace. A task that starts on a busy machine with no saved baseline learns the crowded pace, and corrects it once the machine has been quiet for a few hundred reports.
+
+## Saving and restoring
+Save `baseline()` when a run ends, even in the middle of a pause, and start the next run from it. While the pace is being learned afresh it's none, and you must then **discard the old record**, or the next run goes back to the pace that was given up.
+
+```stet
+import io
+import json { Json }
+import office/polite { Baseline, Policy, Regulator }
+
+data Record { baseline: Baseline? }
+Record is Json { is_saved = true }
+
+fn restore(file: Path, rules: Policy) -> Regulator {
+  if io.exists(file) and json.decode<Record>(io.read(file)).baseline is some(saved) {
+    return Regulator.with_baseline(Clock.monotonic(), saved, rules)
+  }
+
+  Regulator.new(Clock.monotonic(), rules)
+}
+
+fn save(file: Path, regulator: Regulator) {
+  // A none is written too, which discards the old baseline.
+  io.save(file, json.encode(Record { baseline: regulator.baseline() }))
+}
+```
+
+Store all four of its fields. Besides `pace` and `scatter`, it has `paused`, the pauses toward `relearn_after`, and `normal_in_a_row`, which stops at nine. A pause counts in full, even if the run ends during it. A record with only a pace and scatter starts with nothing counted against it, and one with counts that no run could have saved fails with `InvalidBaseline`.
+
+The new run begins unsuspended, at the minimum pause, with no reports awaiting a verdict. Its own policy decides: if the pauses are already at its limit, its next suspension gives up the pace, unless nine normal verdicts in a row come first.
 
 ## Measuring the time saved
 The module `kernel` simulates a disk and a memory bus. It runs your workload with and without regulation, gives you each verdict, and measures the difference to the foreground.
@@ -73,7 +102,8 @@ These hold for any policy. The laws about several calls are in proved.stet.
 - **Time spent suspended is never counted.** However long each suspension lasts, every later verdict, its evidence and the baseline are the same. A verdict's running time is exactly the time that the task ran since the last one, or less if the pace was still being learned for some of it.
 - **Pauses double exactly up to the ceiling.** The first is the minimum, a normal verdict returns to the minimum, and nothing else changes them. A task can't report or resume until its pause is over.
 - **The reports of a slow or inconclusive test are never learned.** Whatever they were, every later verdict and baseline is the same.
-- **Relearning comes just at its limit.** The regulator drops its pace just when the pauses add up to `relearn_after`. They're counted from the last nine normal verdicts in a row, or the last relearning.
+- **Relearning comes just at its limit.** The regulator drops its pace just at a suspension that leaves the pauses at `relearn_after` or beyond. They're counted from the last nine normal verdicts in a row, or the last relearning.
+- **Restarts don't change either count.** However often a task is saved and restored as above, and whatever each run's policy, its pauses and its normal verdicts in a row are counted as in one long run. A saved record is never refused for its counts.
 - **A steady task is never suspended.** That's proved for a task that starts from `Regulator.new` and only calls `report`, each time with some work and some time. Its paces may differ by up to nine tenths of the tolerance, which is 18% by default, and at most a thousandfold.
 - A refused call changes nothing. The regulator never panics, and `new`, `report`, `suspend` and `resume` never allocate.
 - In the kernel, only the last step is proved: adding up the foreground jobs' times, and subtracting one total from the other.
@@ -82,7 +112,7 @@ The clock ends after 18,000 years, and a pause that would pass its end stops the
 
 ## What's only tested
 - **The p-values,** against exact binomial sums for every possible count. The proofs take them as given.
-- **What pace and scatter are learned,** an evidence's `observed_pace`, and merging reports that have no work or no time. A plain model that learns for itself has to give the same verdicts and baselines, over generated calls and policies. How well that copes with noise and contention is tested on fixed seeds, including how much time a task loses when it's alone. That's typically under 1% with even noise, and under 10% with a long tail, but an unlucky first pace can cost all of `relearn_after`.
+- **What pace and scatter are learned,** an evidence's `observed_pace`, and merging reports that have no work or no time. A plain model that learns for itself has to give the same verdicts and baselines, over generated calls, policies and restarts. That also checks that a saved pace and scatter are accepted again. How well that copes with noise and contention is tested on fixed seeds, including how much time a task loses when it's alone. That's typically under 1% with even noise, and under 10% with a long tail, but an unlucky first pace can cost all of `relearn_after`.
 - **The simulated kernel's times,** and so that no work is lost and that the time saved is the true difference. A plain model of its queues has to give the same timings and verdicts, over generated workloads. A script also checks every verdict of a simulated day.
 
 A `Policy`'s and a `Job`'s ranges are checked at run time, and a value outside them panics where it's made.

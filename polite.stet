@@ -65,7 +65,7 @@ pub data InvalidBaseline {}
 
 InvalidBaseline is Shown {
   fn text(self) -> Text {
-    "a baseline needs a finite pace above 0, and a finite scatter of 0 or more"
+    "a baseline needs a finite pace above 0, a finite scatter of 0 or more, and counts that a run could have saved"
   }
 }
 
@@ -77,8 +77,6 @@ pub type Regulator {
   pub readonly policy: Policy,
   // How long the next slow verdict will suspend the task for.
   pub readonly next_pause: Duration,
-  // The total of the pauses since a test confirmed the pace, which one on probation doesn't.
-  paused_since_confirmed: Duration,
   learner: Learner,
   stopwatch: Stopwatch,
   // Work that was reported before any running time had passed.
@@ -101,7 +99,6 @@ pub fn Regulator.new(now: MonotonicTime, rules: Policy = Policy {}) -> Regulator
   Regulator {
     policy: rules,
     next_pause: rules.min_pause,
-    paused_since_confirmed: 0s,
     learner: Learner.new(),
     stopwatch: Stopwatch.new(now),
     untimed_work: 0.0,
@@ -110,7 +107,8 @@ pub fn Regulator.new(now: MonotonicTime, rules: Policy = Policy {}) -> Regulator
 }
 
 // Starts from the baseline of an earlier run. That protects the foreground from the first report,
-// and keeps a task that starts at a busy time from taking a crowded pace for its own.
+// and keeps a task that starts at a busy time from taking a crowded pace for its own. The counts
+// toward relearning go on from where that run left them.
 pub fn Regulator.with_baseline(
   now: MonotonicTime,
   baseline: Baseline,
@@ -124,8 +122,7 @@ pub fn Regulator.with_baseline(
       and result.unjudged_time() == 0s
   }
 
-  claim succeeds
-    == (0.0 < baseline.pace < F64.infinity() and 0.0 <= baseline.scatter < F64.infinity())
+  claim succeeds == (has_usable_pace(baseline) and has_possible_counts(baseline))
   claim if succeeds {
     identical(result.policy, rules) and identical(result.baseline(), baseline)
   }
@@ -135,7 +132,9 @@ pub fn Regulator.with_baseline(
   Regulator { ..Regulator.new(now, rules), learner: Learner.starting_from(baseline) }
 }
 
-// Returns the uncontended pace, or none until it has been learned from the first 31 reports.
+// Returns what to save for the next run: the uncontended pace, and the counts toward relearning it.
+// It's none while the pace is being learned, and any that was saved before should then be
+// discarded.
 pub fn Regulator.baseline(self) -> Baseline? { @learner.baseline() }
 
 // Returns the earliest time at which the task may be resumed, or none if it's running.
@@ -211,9 +210,9 @@ pub fn Regulator.report(edit self, work: Size, now: MonotonicTime) -> Verdict? f
     }
   }
 
-  // Only a verdict of normal pace changes a baseline, unless it's dropped to be learned afresh.
-  claim if succeeds and before.baseline() is not none and result?.decision != :normal {
-    identical(@baseline(), before.baseline())
+  // Only a normal verdict changes the pace or scatter, unless they're dropped to be learned afresh.
+  claim if succeeds and before.baseline() is some(known) and result?.decision != :normal {
+    (@baseline() is some(kept) and kept.is_paced_like(known))
       or (@baseline() is none and @suspended_until() is not none)
   }
 
@@ -224,19 +223,30 @@ pub fn Regulator.report(edit self, work: Size, now: MonotonicTime) -> Verdict? f
   }
 
   // The pace is dropped just when the pauses since it was last confirmed reach the caller's limit.
-  claim if succeeds and before.baseline() is not none {
+  claim if succeeds and before.baseline() is some(known) {
     match result?.decision {
       some(:suspend(pause)) => if @policy.relearn_after is some(limit)
-          and before.paused_since_confirmed + pause >= limit {
-        @baseline() is none and @paused_since_confirmed == 0s
+          and known.paused + pause >= limit {
+        @baseline() is none
       } else {
-        @baseline() is not none and @paused_since_confirmed == before.paused_since_confirmed + pause
+        @has_counts(known.paused + pause, 0)
       }
-      some(:normal) => @baseline() is not none
-        and @paused_since_confirmed
-          == (if before.learner.is_on_probation() { before.paused_since_confirmed } else { 0s })
-      some(:inconclusive) | none => @paused_since_confirmed == before.paused_since_confirmed
+      some(:normal) => if known.normal_in_a_row >= 8 {
+        @has_counts(0s, 9)
+      } else {
+        @has_counts(known.paused, known.normal_in_a_row + 1)
+      }
+      some(:inconclusive) => @has_counts(known.paused, 0)
+      none => @has_counts(known.paused, known.normal_in_a_row)
     }
+  }
+
+  // A pace that has just been learned has nothing counted against it.
+  claim if before.baseline() is none and @baseline() is not none { @has_counts(0s, 9) }
+
+  // The counts that it would save are ones that the next run accepts.
+  claim if before.baseline() is not some(known) or has_possible_counts(known) {
+    @baseline() is not some(saved) or has_possible_counts(saved)
   }
 
   claim never allocates
@@ -321,11 +331,10 @@ pub fn Regulator.resume(edit self, now: MonotonicTime) fails Refusal {
 // work that has a different cost. It doesn't end a pause, or change the next one.
 pub fn Regulator.relearn(edit self) {
   claim identical(@stopwatch, old @stopwatch) and @trial.tally.size() == 0
-  claim @baseline() is none and @paused_since_confirmed == 0s
+  claim @baseline() is none
 
   @learner = Learner.new()
   @trial = Trial {}
-  @paused_since_confirmed = 0s
 }
 
 fn Regulator.act_on(edit self, finding: sign_test.Finding) -> Decision {
@@ -334,14 +343,17 @@ fn Regulator.act_on(edit self, finding: sign_test.Finding) -> Decision {
       pause = @next_pause
       @next_pause = min(pause * 2, @policy.max_pause)
       @stopwatch.stop(pause)
-      @learner.reject()
-      @paused_since_confirmed += pause
-      if @policy.relearn_after is some(limit) and @paused_since_confirmed >= limit { @relearn() }
+      @learner.reject(pause)
+      if @policy.relearn_after is some(limit)
+          and @baseline() is some(known)
+          and known.paused >= limit {
+        @relearn()
+      }
+
       :suspend(pause)
     }
     :normal => {
       @next_pause = @policy.min_pause
-      if not @learner.is_on_probation() { @paused_since_confirmed = 0s }
       @learner.accept()
       :normal
     }
@@ -386,13 +398,21 @@ internal spec fn Regulator.has_same_past(self, other: Regulator) -> Bool {
   identical(@policy, other.policy)
     and identical(@baseline(), other.baseline())
     and @next_pause == other.next_pause
-    and @paused_since_confirmed == other.paused_since_confirmed
 }
 
-// Whether the task has been paused for this long since its pace was last confirmed, and if at all,
-// has passed this many tests since the last that it didn't.
-internal spec fn Regulator.is_in_doubt(self, paused: Duration, passed: Int) -> Bool {
-  @paused_since_confirmed == paused and (paused == 0s or @learner.has_served(passed))
+// Whether it has a pace, and would save these counts with it.
+internal spec fn Regulator.has_counts(self, paused: Duration, normal_in_a_row: Int) -> Bool {
+  @baseline() is some(known) and known.paused == paused and known.normal_in_a_row == normal_in_a_row
+}
+
+internal spec fn has_usable_pace(baseline: Baseline) -> Bool {
+  0.0 < baseline.pace < F64.infinity() and 0.0 <= baseline.scatter < F64.infinity()
+}
+
+// The ninth normal verdict in a row clears the pauses, so no run saves both.
+internal spec fn has_possible_counts(baseline: Baseline) -> Bool {
+  (baseline.paused >= 0s and 0 <= baseline.normal_in_a_row <= 8)
+    or (baseline.paused == 0s and baseline.normal_in_a_row == 9)
 }
 
 internal spec fn Regulator.knows_only_paces(self, quickest: Pace, slowest: Pace) -> Bool {

@@ -1,3 +1,6 @@
+import bytes { Bytes }
+import codec
+import json { Json }
 import random
 
 // A regulated task and its clock.
@@ -125,7 +128,7 @@ test "the reports of a slow or inconclusive test aren't learned at a later norma
   if decision is :suspend(pause) { task.resume_after(pause) }
   for _ in 0..12 {
     expect task.decisions(1, 10ms) == [:normal]
-    expect task.regulator.baseline() == Baseline { pace: 10_000.0, scatter: 0.0 }
+    expect task.saved().pace == 10_000.0 and task.saved().scatter == 0.0
   }
 }
 
@@ -419,9 +422,64 @@ fn Task.saved(self) -> Baseline { @regulator.baseline() else panic("there's noth
 test "a nightly job whose work has become slower gives up its pace on the second night" {
   var first = restored_task()
   expect first.work_a_night().size == 342 and first.regulator.suspended_until() is not none
+  expect first.saved().paused == 21_567s
 
   var second = restored_task(first.saved())
   pauses = second.work_a_night()
   expect pauses.size == 119 and pauses[..2] == [1s, 2s]
   expect second.saved().pace == 20_000.0
+}
+
+const impatient = Policy { relearn_after: 4s }
+
+// Returns a run that has earned pauses of 1 s and 2 s, and then this many normal verdicts.
+fn doubtful_task(normal_verdicts: Size) -> Task {
+  var task = restored_task(rules: impatient)
+  expect task.decisions(2, 30ms) == [:suspend(1s), :suspend(2s)]
+  expect task.decisions(normal_verdicts, 10ms).all(decision => decision == :normal)
+  task
+}
+
+test "it takes nine normal verdicts in a row to keep a pace, whichever runs they fall in" {
+  (before, after, is_kept) = each((0, 8, false), (0, 9, true), (5, 3, false), (5, 4, true))
+  var task = restored_task(doubtful_task(before).saved(), impatient)
+  expect task.decisions(after, 10ms).all(decision => decision == :normal)
+  expect task.decisions(1, 30ms) == [:suspend(1s)]
+  expect (task.regulator.baseline() is not none) == is_kept
+}
+
+test "a run that starts beyond its own limit gives up the pace at its first pause" {
+  var task = restored_task(doubtful_task(0).saved(), Policy { relearn_after: 2s })
+  expect task.saved().pace == 10_000.0 and task.saved().paused == 3s
+  _ = task.decisions(each(0, 8), 10ms)
+  expect task.decisions(1, 30ms) == [:suspend(1s)] and task.regulator.baseline() is none
+}
+
+test "a run that starts from a pace and scatter alone counts from zero" {
+  Baseline { pace, scatter, .. } = doubtful_task(0).saved()
+  var task = restored_task(Baseline { pace, scatter }, Policy { relearn_after: 2s })
+  expect task.decisions(1, 30ms) == [:suspend(1s)] and task.regulator.baseline() is not none
+  expect task.decisions(1, 30ms) == [:suspend(2s)] and task.regulator.baseline() is none
+}
+
+test "counts that no run could have saved are refused" {
+  (paused, normal_in_a_row) = each((-1s, 0), (-1us, 9), (0s, -1), (0s, 10), (1us, 9))
+  stored = Baseline { pace: 10_000.0, scatter: 0.0, paused, normal_in_a_row }
+  expect restored_task(stored) fails InvalidBaseline {}
+}
+
+data Stored { baseline: Baseline }
+Stored is Json, Bytes
+
+test "a caller can store a baseline as JSON or bytes" {
+  stored = Stored { baseline: Baseline { ..doubtful_task(5).saved(), paused: 8h - 1us } }
+  expect json.decode<Stored>(json.encode(stored)) == stored
+  expect bytes.try_decode<Stored>(bytes.encode(stored)) == stored
+}
+
+test "a record that has only a pace and scatter can still be read" {
+  stored = Stored { baseline: Baseline { pace: 10_000.0, scatter: 0.5 } }
+  expect json.decode<Stored>(`{"baseline":{"pace":10000,"scatter":0.5}}`) == stored
+  written = codec.from_hex("81ba7582b922f669e2000000000088c340e2000000000000e03f")
+  expect bytes.try_decode<Stored>(written else panic("it's hex")) == stored
 }

@@ -110,10 +110,17 @@ pub fn unconfirmed_pace_is_dropped_at_the_limit(
 ) -> Bool {
   claim if succeeds { result } else { fails InvalidBaseline }
 
-  var rules = first_rules, regulator = Regulator.new(start, rules), paused = 0s, passed = 0
-  if saved is some(baseline) { regulator = Regulator.with_baseline(start, baseline, rules) }
+  var rules = first_rules, regulator = Regulator.new(start, rules), paused = 0s, passed = 9
+  if saved is some(baseline) {
+    regulator = Regulator.with_baseline(start, baseline, rules)
+    paused = baseline.paused
+    passed = baseline.normal_in_a_row
+  }
+
   for (now, call) in calls {
-    invariant identical(regulator.policy, rules) and regulator.is_in_doubt(paused, passed)
+    invariant identical(regulator.policy, rules)
+    invariant (regulator.baseline()?.paused else 0s) == paused
+    invariant (regulator.baseline()?.normal_in_a_row else 9) == passed
 
     knew_pace = regulator.baseline() is not none
     var verdict: Verdict? = none
@@ -124,6 +131,7 @@ pub fn unconfirmed_pace_is_dropped_at_the_limit(
       :relearn => {
         regulator.relearn()
         paused = 0s
+        passed = 9
         continue
       }
       :restart(next_rules) => {
@@ -147,7 +155,8 @@ pub fn unconfirmed_pace_is_dropped_at_the_limit(
       and rules.relearn_after is some(limit)
       and paused >= limit
     if is_due != (knew_pace and regulator.baseline() is none) { return false }
-    if is_due or passed == 9 { paused = 0s }
+    if is_due { passed = 9 }
+    if passed == 9 { paused = 0s }
   }
 
   true

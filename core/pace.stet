@@ -2,6 +2,7 @@
 //
 // The sign test needs the median and not the mean, so the first estimate is the median of a few
 // reports, and after that no one report can move it by more than 1/256.
+import time
 
 // The microseconds of running time that one unit of work takes, so a larger pace is slower.
 pub type Pace = F64
@@ -26,18 +27,30 @@ const scatter_per_quartile = 1.5
 
 // Mild contention passes a test now and then by luck. Learning from each such test would raise the
 // pace and make the next pass likelier, until the contention looked normal. So after a test that
-// wasn't passed, this many have to pass in a row before learning goes on.
-const probation_tests = 8
+// wasn't passed, the pace is on probation until this many pass in a row. The last of them confirms
+// it, and is the first to be learned from.
+const confirming_tests = 9
 
+// All that one run of a task passes on to the next.
 pub data Baseline {
   pace: Pace,
   // How much slower than its pace the task often is by itself, as a fraction of the pace. It's
   // learned from the quick reports alone, since contention can't have caused those.
   scatter: F64,
+  // The total of the pauses since the pace was last confirmed. It's a Duration that JSON can hold.
+  paused: time.Seconds = 0s,
+  // The normal verdicts in a row, up to the nine that confirm a pace. A new pace needs none.
+  normal_in_a_row: Int = confirming_tests,
 }
 
 pub fn Baseline.is_valid(self) -> Bool {
-  @pace.is_finite() and @pace > 0.0 and @scatter.is_finite() and @scatter >= 0.0
+  @pace.is_finite()
+    and @pace > 0.0
+    and @scatter.is_finite()
+    and @scatter >= 0.0
+    and @paused >= 0s
+    and 0 <= @normal_in_a_row <= confirming_tests
+    and (@paused == 0s or @normal_in_a_row < confirming_tests)
 }
 
 // Returns the slowest pace that still counts as normal. Without the scatter, an erratic task would
@@ -49,9 +62,11 @@ pub fn Baseline.slow_above(self, tolerance_percent: Int) -> Pace {
 // An F32 is precise enough for a first estimate, and halves the record.
 type Calibration { sorted: [F32; calibration_reports], size: u8 } where size < calibration_reports
 
+type Proposal { pace: Pace, scatter: F64 }
+
 // `proposed` includes the reports that are on trial. It waits for their verdict, so that they're
 // all judged against the same baseline, and so that contention isn't learned.
-type Tracking { accepted: Baseline, proposed: Baseline, probation_left: u8 = 0 }
+type Tracking { accepted: Baseline, proposed: Proposal }
 
 type Stage = calibrating(Calibration) | tracking(Tracking)
 
@@ -62,7 +77,7 @@ pub fn Learner.new() -> Learner {
 }
 
 pub fn Learner.starting_from(baseline: Baseline) -> Learner {
-  Learner { stage: :tracking(Tracking { accepted: baseline, proposed: baseline }) }
+  Learner { stage: :tracking(Tracking.new(baseline)) }
 }
 
 // Returns none until the first few reports are in.
@@ -93,31 +108,38 @@ pub fn Learner.observe(edit self, sample: Pace) {
   }
 }
 
-// Whether a test that passed now might have passed by luck, so that it would confirm nothing.
-pub fn Learner.is_on_probation(self) -> Bool {
-  @stage is :tracking(tracking) and tracking.probation_left > 0
-}
-
-// Learns from the reports since the last verdict, unless it's on probation.
+// Counts a normal verdict. If that confirms the pace, it learns from the verdict's reports, and
+// forgets the pauses.
 pub fn Learner.accept(edit self) {
   if edit @stage is :tracking(tracking) {
-    if tracking.probation_left == 0 {
-      tracking.accepted = tracking.proposed
-    } else {
-      tracking.probation_left -= 1
-      tracking.proposed = tracking.accepted
-    }
+    known = tracking.accepted
+    tracking = Tracking.new(
+      if known.normal_in_a_row < confirming_tests - 1 {
+        Baseline { ..known, normal_in_a_row: known.normal_in_a_row + 1 }
+      } else {
+        Baseline { pace: tracking.proposed.pace, scatter: tracking.proposed.scatter }
+      }
+    )
   }
 }
 
-// Forgets the reports since the last verdict, and starts probation.
-pub fn Learner.reject(edit self) {
-  claim identical(@baseline(), (old self).baseline())
+// Forgets the reports since the last verdict, counts the pause that they earned, and starts
+// probation.
+pub fn Learner.reject(edit self, pause: Duration = 0s) {
+  claim if (old self).baseline() is some(known) {
+    @baseline() is some(kept) and kept.is_paced_like(known)
+  } else {
+    @baseline() is none
+  }
 
   if edit @stage is :tracking(tracking) {
-    tracking.probation_left = probation_tests
-    tracking.proposed = tracking.accepted
+    known = tracking.accepted
+    tracking = Tracking.new(Baseline { ..known, paused: known.paused + pause, normal_in_a_row: 0 })
   }
+}
+
+fn Tracking.new(accepted: Baseline) -> Tracking {
+  Tracking { accepted, proposed: Proposal { pace: accepted.pace, scatter: accepted.scatter } }
 }
 
 fn Tracking.add(edit self, sample: Pace) {
@@ -167,18 +189,17 @@ fn Calibration.add(edit self, sample: F32) -> Baseline? {
 
 // Claims are written in terms of these definitions, which are never compiled.
 
-// Whether it holds this baseline and no trace of any report since, with all of its probation to
-// serve.
-pub spec fn Learner.is_back_at(self, baseline: Baseline) -> Bool {
-  @stage is :tracking(tracking)
-    and identical(tracking.accepted, baseline)
-    and identical(tracking.proposed, baseline)
-    and tracking.probation_left == 8
+pub spec fn Baseline.is_paced_like(self, other: Baseline) -> Bool {
+  identical(@pace, other.pace) and identical(@scatter, other.scatter)
 }
 
-// Whether it has served this many tests of its probation.
-pub spec fn Learner.has_served(self, tests: Int) -> Bool {
-  @stage is :tracking(tracking) and tracking.probation_left == 8 - tests
+// Whether it holds this pace and scatter and no trace of any report since, with all of its
+// probation to serve.
+pub spec fn Learner.is_back_at(self, baseline: Baseline) -> Bool {
+  @stage is :tracking(tracking)
+    and tracking.accepted.is_paced_like(baseline)
+    and identical(tracking.proposed, Proposal { pace: baseline.pace, scatter: baseline.scatter })
+    and tracking.accepted.normal_in_a_row == 0
 }
 
 // Whether every pace that it holds lies between these two, give or take rounding.

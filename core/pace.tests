@@ -35,7 +35,7 @@ test "rejected reports leave no trace" {
   var learner = calibrated(64.0)
   for _ in 0..5 { learner.observe(200.0) }
   learner.reject()
-  for _ in 0..=probation_tests { learner.accept() }
+  for _ in 0..confirming_tests { learner.accept() }
   expect learner.baseline()?.pace == 64.0
 }
 

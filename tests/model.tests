@@ -82,6 +82,18 @@ fn Model.relearn(edit self) {
   @forgotten_at = @decisions.size
 }
 
+// The pace and scatter, with both counts worked out from the decisions since they were learned.
+fn Model.saved(self) -> Baseline? {
+  baseline = try @baseline
+  recent = @decisions[@forgotten_at..]
+  last_failure = recent.find_last_where(decision => decision != :normal)
+  Baseline {
+    ..baseline,
+    paused: pauses_since_normal(recent, 9).sum(pause => pause.micros()) * 1us,
+    normal_in_a_row: last_failure.map(at => min(recent.size - 1 - at, 9)) else 9,
+  }
+}
+
 // A new run has the same history of decisions, and nothing that was waiting for one.
 fn Model.restart(edit self, rules: Policy) {
   self = Model {
@@ -219,7 +231,7 @@ fn Pair.restart(edit self, rules: Policy) {
 }
 
 fn Pair.expect_agreement(self) {
-  expect @regulator.baseline() == @model.baseline and @regulator.next_pause == @model.pause()
+  expect @regulator.baseline() == @model.saved() and @regulator.next_pause == @model.pause()
   expect @regulator.suspended_until().map(end => max((end - @now).micros(), 0)) == @model.must_wait
 }
 
