@@ -42,7 +42,12 @@ The first 31 reports teach it the task's pace, and it follows gradual changes af
 | `slow_level`, `normal_level` | 0.05, 0.2 | The test's significance levels, for each look at the counts. A test that begins with five slow reports suspends a task, and one that begins with three normal ones clears it. |
 | `relearn_after` | 8h | How much pausing, without nine normal verdicts in a row, means that the task itself has become slower, or `none` |
 
-It can only see contention that slows the task by more than the tolerance, and it learns a load that builds up in smaller steps as the normal pace. A task that starts on a busy machine with no saved baseline learns the crowded pace, and corrects it once the machine has been quiet for a few hundred reports.
+Reports can't tell it everything:
+- **Contention under the tolerance goes unseen,** however much the foreground suffers. A search with 1 ms requests takes 11 times as long beside an indexer with 10 ms ones, but only slows the indexer by 10%. A lower `tolerance_percent` helps a task that's steady enough.
+- **A task that has become slower for good** looks like one under contention that never ends, so it's paused for all of `relearn_after` before its new pace is learned.
+- **A load that builds up in small steps, or a quick spell,** is learned as the normal pace. After about 130 reports at twice its usual speed, a task that's alone can be paused for all of `relearn_after`.
+- **A task that starts on a busy machine** with no saved baseline learns the crowded pace, and corrects it once the machine has been quiet for a few hundred reports.
+- **The first pace can be unlucky.** For 1 to 4 in 100 very erratic tasks, 31 reports give one that's too quick, which can cost up to all of `relearn_after`.
 
 ## Saving and restoring
 Save `baseline()` when a run ends, even in the middle of a pause, and start the next run from it. While the pace is being learned afresh it's none, and you must then **discard the old record**, or the next run goes back to the pace that was given up.
@@ -74,7 +79,9 @@ Store all four of its fields. Besides `pace` and `scatter`, it has `paused`, the
 The new run begins unsuspended, at the minimum pause, with no reports awaiting a verdict. Its own policy decides: if the pauses are already at its limit, its next suspension gives up the pace, unless nine normal verdicts in a row come first.
 
 ## Measuring the time saved
-The module `kernel` simulates a disk and a memory bus. It runs your workload with and without regulation, gives you each verdict, and measures the difference to the foreground.
+The module `kernel` simulates a disk and a memory bus. It runs your workload with and without regulation, gives you each verdict, and measures the difference to the foreground. A regulator can't see the foreground, so only the kernel gives this figure. There's one for a whole run, and it's negative if regulation did harm.
+
+Regulated tasks take turns, a unit each, so that they don't take each other for the foreground. That can lengthen them: two that use different resources take twice as long. It's part of regulation, so what it spares the foreground counts as time saved, even if no task is ever paused.
 
 ```stet
 import office/polite { Policy }
