@@ -41,13 +41,21 @@ The first 31 reports teach it the task's pace, and it follows gradual changes af
 | `tolerance_percent` | 20 | How much longer than expected a report may take and still be normal. An erratic task is allowed more. |
 | `slow_level`, `normal_level` | 0.05, 0.2 | The test's significance levels, for each look at the counts. A test that begins with five slow reports suspends a task, and one that begins with three normal ones clears it. |
 | `relearn_after` | 8h | How much pausing, without nine normal verdicts in a row, means that the task itself has become slower, or `none` |
+| `drift_limit` | `none` | How fast the learned pace may move, in whole percent for each second of running time. With 0 it holds still. |
 
 Reports can't tell it everything:
 - **Contention under the tolerance goes unseen,** however much the foreground suffers. A search with 1 ms requests takes 11 times as long beside an indexer with 10 ms ones, but only slows the indexer by 10%. A lower `tolerance_percent` helps a task that's steady enough.
 - **A task that has become slower for good** looks like one under contention that never ends, so it's paused for all of `relearn_after` before its new pace is learned.
-- **A load that builds up in small steps, or a quick spell,** is learned as the normal pace. After about 130 reports at twice its usual speed, a task that's alone can be paused for all of `relearn_after`.
+- **A load that builds up in small steps, or a quick spell,** is learned as the normal pace. After about 130 reports at twice its usual speed, a task that's alone can be paused for all of `relearn_after`. A drift limit guards against both.
 - **A task that starts on a busy machine** with no saved baseline learns the crowded pace, and corrects it once the machine has been quiet for a few hundred reports.
 - **The first pace can be unlucky.** For 1 to 4 in 100 very erratic tasks, 31 reports give one that's too quick, which can cost up to all of `relearn_after`.
+
+## Steadying the pace
+By default the learned pace follows a change within seconds. Set a drift limit, as in `Policy { drift_limit: 1 }`, if your task has quick spells, such as a run of cached documents, or if foreground work piles up a little at a time. A verdict then moves the pace, up or down, by at most that percent of it for each second of running time in its evidence. The limit doesn't apply to the first pace, to relearning or to the scatter.
+
+At the default tolerance, a steady task then withstands a quick spell of **about 18 seconds divided by the limit,** however quick it is: 18 s with a limit of 1, and 9 s with 2. A longer spell can still cost all of `relearn_after`. With 0 it withstands any.
+
+The price is that a crowded start is slower to correct. With a limit of 1, a task with 10 ms units that starts at half speed needs 48 s of quiet before it yields, and not 2 s. On a busy machine it may never be corrected, and with 0 it never is, so start from a baseline that was learned at a quiet time.
 
 ## Saving and restoring
 Save `baseline()` when a run ends, even in the middle of a pause, and start the next run from it. While the pace is being learned afresh it's none, and you must then **discard the old record**, or the next run goes back to the pace that was given up.
@@ -111,6 +119,7 @@ These hold for any policy. The laws about several calls are in proved.stet.
 - **The reports of a slow or inconclusive test are never learned.** Whatever they were, every later verdict and baseline is the same.
 - **Relearning comes just at its limit.** The regulator drops its pace just at a suspension that leaves the pauses at `relearn_after` or beyond. They're counted from the last nine normal verdicts in a row, or the last relearning.
 - **Restarts don't change either count.** However often a task is saved and restored as above, and whatever each run's policy, its pauses and its normal verdicts in a row are counted as in one long run. A saved record is never refused for its counts.
+- **Under a drift limit, no verdict moves a pace that's kept further than its running time allows,** up or down. The bound is worked out in floating point, so it's rounded as a pace is.
 - **A steady task is never suspended.** That's proved for a task that starts from `Regulator.new` and only calls `report`, each time with some work and some time. Its paces may differ by up to nine tenths of the tolerance, which is 18% by default, and at most a thousandfold.
 - A refused call changes nothing. The regulator never panics, and `new`, `report`, `suspend` and `resume` never allocate.
 - In the kernel, only the last step is proved: adding up the foreground jobs' times, and subtracting one total from the other.
@@ -119,7 +128,7 @@ The clock ends after 18,000 years, and a pause that would pass its end stops the
 
 ## What's only tested
 - **The p-values,** against exact binomial sums for every possible count. The proofs take them as given.
-- **What pace and scatter are learned,** an evidence's `observed_pace`, and merging reports that have no work or no time. A plain model that learns for itself has to give the same verdicts and baselines, over generated calls, policies and restarts. That also checks that a saved pace and scatter are accepted again. How well that copes with noise and contention is tested on fixed seeds, including how much time a task loses when it's alone. That's typically under 1% with even noise, and under 10% with a long tail, but an unlucky first pace can cost all of `relearn_after`.
+- **What pace and scatter are learned,** including that they stay numbers that the next run accepts, and that a drift limit cuts a move to exactly its bound and leaves a smaller one alone. So are an evidence's `observed_pace`, and merging reports that have no work or no time. A plain model that learns for itself has to give the same verdicts and baselines, over generated calls, policies and restarts. How well the learning copes with noise and contention is tested on fixed seeds, including how much time a task loses when it's alone. That's typically under 1% with even noise, and under 10% with a long tail, but an unlucky first pace can cost all of `relearn_after`.
 - **The simulated kernel's times,** and so that no work is lost and that the time saved is the true difference. A plain model of its queues has to give the same timings and verdicts, over generated workloads. A script also checks every verdict of a simulated day.
 
 A `Policy`'s and a `Job`'s ranges are checked at run time, and a value outside them panics where it's made.

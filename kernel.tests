@@ -141,6 +141,19 @@ test "half an hour of mild contention isn't learned as normal" {
   expect rulings.all(ruling => ruling.verdict.evidence.expected_pace < 12_500.0)
 }
 
+test "searches that pile up a second apart are only yielded to under a drift limit" {
+  workload = Workload {
+    foreground: List.filled_by(20, n => Job { units: 5000, disk: 1ms, starts: 5s + n * 1s }),
+    background: [Job { units: 30_000, disk: 10ms }],
+  }
+
+  (limited, limited_rulings) = outcome_and_rulings(workload, Policy { drift_limit: 1 })
+  expect pauses(limited_rulings).size == 7 and limited.foreground_time_saved() == 1_160_706ms
+
+  (outcome, rulings) = outcome_and_rulings(workload)
+  expect pauses(rulings).is_empty() and outcome.foreground_time_saved() == 0s
+}
+
 test "a pause that outlasts the clock is refused" {
   forever_pause = 24h * 365 * 40_000
   workload = Workload {

@@ -17,6 +17,8 @@ pub type Significance = sign_test.Significance
 
 pub type Percent = policy.Percent
 
+pub type PercentPerSecond = policy.PercentPerSecond
+
 pub type Policy = policy.Policy
 
 // The microseconds of running time that one unit of work takes, so a larger pace is slower.
@@ -216,6 +218,19 @@ pub fn Regulator.report(edit self, work: Size, now: MonotonicTime) -> Verdict? f
       or (@baseline() is none and @suspended_until() is not none)
   }
 
+  // Under a drift limit, it moves the pace no further than its running time allows.
+  claim if succeeds
+      and result is some(verdict)
+      and @policy.drift_limit is some(percent)
+      and before.baseline() is some(known)
+      and @baseline() is some(kept) {
+    pace.is_within_drift(
+      known.pace,
+      kept.pace,
+      F64(percent) / 100.0 * verdict.evidence.running_time.float_seconds(),
+    )
+  }
+
   // Any other verdict leaves no trace of its reports for a later one to learn from.
   claim if succeeds and result is some(verdict) and verdict.decision != :normal {
     identical(@learner, Learner.new())
@@ -277,7 +292,10 @@ pub fn Regulator.report(edit self, work: Size, now: MonotonicTime) -> Verdict? f
   }
 
   @trial = Trial {}
-  Verdict { decision: @act_on(finding), evidence: trial.evidence(baseline.pace, slow_above) }
+  Verdict {
+    decision: @act_on(finding, trial.running_time),
+    evidence: trial.evidence(baseline.pace, slow_above),
+  }
 }
 
 // Says that the task has stopped for a reason of its own or the kernel's, such as having nothing to
@@ -337,7 +355,7 @@ pub fn Regulator.relearn(edit self) {
   @trial = Trial {}
 }
 
-fn Regulator.act_on(edit self, finding: sign_test.Finding) -> Decision {
+fn Regulator.act_on(edit self, finding: sign_test.Finding, running_time: Duration) -> Decision {
   match finding {
     :slow => {
       pause = @next_pause
@@ -354,7 +372,7 @@ fn Regulator.act_on(edit self, finding: sign_test.Finding) -> Decision {
     }
     :normal => {
       @next_pause = @policy.min_pause
-      @learner.accept()
+      @learner.accept(policy.max_drift(@policy, running_time))
       :normal
     }
     :inconclusive => {

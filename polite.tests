@@ -89,6 +89,7 @@ test "the default policy is the one in README.md" {
     slow_level: 0.05,
     normal_level: 0.2,
     relearn_after: 8h,
+    drift_limit: none,
   }
 }
 
@@ -482,4 +483,65 @@ test "a record that has only a pace and scatter can still be read" {
   expect json.decode<Stored>(`{"baseline":{"pace":10000,"scatter":0.5}}`) == stored
   written = codec.from_hex("81ba7582b922f669e2000000000088c340e2000000000000e03f")
   expect bytes.try_decode<Stored>(written else panic("it's hex")) == stored
+}
+
+test "a drift limit cuts a larger move of the pace, and leaves a smaller one and the scatter" {
+  cases: [(PercentPerSecond?, Duration, Pace, F64); 6] = [
+    (none, 5ms, 9882.8125, 0.0703125),
+    (100, 5ms, 9882.8125, 0.0703125),
+    (Int.max_value(), 5ms, 9882.8125, 0.0703125),
+    (1, 5ms, 9998.5, 0.0703125),
+    (0, 5ms, 10_000.0, 0.0703125),
+    (1, 11ms, 10_003.3, 0.0),
+  ]
+
+  (drift_limit, time_each, pace, scatter) = each(cases)
+  var task = restored_task(rules: Policy { drift_limit })
+  expect task.decisions(1, time_each) == [:normal]
+  expect task.saved() == Baseline { pace, scatter }
+}
+
+test "neither waiting nor an unused allowance lets the pace drift further" {
+  var task = restored_task(rules: Policy { drift_limit: 1 })
+  _ = task.decisions(100, 10ms)
+  task.regulator.suspend(task.now)
+  task.resume_after(1h)
+  expect task.decisions(1, 5ms) == [:normal] and task.saved().pace == 9998.5
+}
+
+test "a pace that's held still is still learned at first, and learned afresh" {
+  var task = calibrated_task(Policy { drift_limit: 0, relearn_after: 3s })
+  expect task.saved().pace == 10_000.0
+  expect task.decisions(3, 30ms) == [:suspend(1s), :suspend(2s), :normal]
+  expect task.saved().pace == 30_000.0
+}
+
+// Returns how long a new task takes for 30,000 reports of 10 ms, a quick spell, and 29,000 more.
+fn time_with_quick_spell(rules: Policy, spell: Duration, time_each: Duration) -> Duration {
+  var task = new_task(rules), rng = random.new(0)
+  _ = task.time_paused(30_000, 10ms, 0.0, edit rng)
+  _ = task.time_paused(Size(spell / time_each), time_each, 0.0, edit rng)
+  _ = task.time_paused(29_000, 10ms, 0.0, edit rng)
+  task.now - MonotonicTime.distant_past()
+}
+
+test "a second of cached documents costs 8 hours, unless there's a drift limit" {
+  expect time_with_quick_spell(Policy { drift_limit: 1 }, 1s, 1ms) == 591s
+  expect time_with_quick_spell(Policy {}, 1s, 1ms) == 29_454s
+}
+
+test "a quick spell is withstood for as long as README.md says" {
+  (drift_limit, seconds) = each((1, 18), (2, 9), (6, 3))
+  rules = Policy { drift_limit }
+  time_each = each(1ms, 5ms, 8ms)
+  expect time_with_quick_spell(rules, seconds * 1s, time_each) == 590s + seconds * 1s
+  expect time_with_quick_spell(rules, seconds * 1s + 3s, time_each) > 8h
+}
+
+test "under a drift limit of 1, a start at half speed takes 48 quiet seconds to correct" {
+  (quiet, decision) = each((47s, Decision.normal), (48s, Decision.suspend(1s)))
+  var task = new_task(Policy { drift_limit: 1 })
+  for _ in 0..100 { _ = task.work_for(20ms) }
+  _ = task.decisions(Size(quiet / 30ms), 10ms)
+  expect task.decisions(1, 20ms) == [decision]
 }

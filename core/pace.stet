@@ -109,15 +109,33 @@ pub fn Learner.observe(edit self, sample: Pace) {
 }
 
 // Counts a normal verdict. If that confirms the pace, it learns from the verdict's reports, and
-// forgets the pauses.
-pub fn Learner.accept(edit self) {
+// forgets the pauses. The pace moves by at most `max_drift`, as a fraction of itself.
+pub fn Learner.accept(edit self, max_drift: F64? = none) {
+  claim if max_drift is some(fraction)
+      and fraction >= 0.0
+      and (old self).baseline() is some(known)
+      and @baseline() is some(kept) {
+    is_within_drift(known.pace, kept.pace, fraction)
+  }
+
+  // A move that's cut short is still within the range of the reports.
+  claim every quickest: Pace {
+    every slowest: Pace {
+      if (max_drift else 0.0) >= 0.0
+          and is_in_range(quickest, quickest, slowest)
+          and (old self).is_within(quickest, slowest) {
+        @is_within(quickest, slowest)
+      }
+    }
+  }
+
   if edit @stage is :tracking(tracking) {
     known = tracking.accepted
     tracking = Tracking.new(
       if known.normal_in_a_row < confirming_tests - 1 {
         Baseline { ..known, normal_in_a_row: known.normal_in_a_row + 1 }
       } else {
-        Baseline { pace: tracking.proposed.pace, scatter: tracking.proposed.scatter }
+        Baseline { pace: tracking.next_pace(max_drift), scatter: tracking.proposed.scatter }
       }
     )
   }
@@ -140,6 +158,12 @@ pub fn Learner.reject(edit self, pause: Duration = 0s) {
 
 fn Tracking.new(accepted: Baseline) -> Tracking {
   Tracking { accepted, proposed: Proposal { pace: accepted.pace, scatter: accepted.scatter } }
+}
+
+fn Tracking.next_pace(self, max_drift: F64?) -> Pace {
+  fraction = max_drift else return @proposed.pace
+  allowed = @accepted.pace * fraction
+  @proposed.pace.clamp(@accepted.pace - allowed, @accepted.pace + allowed)
 }
 
 fn Tracking.add(edit self, sample: Pace) {
@@ -188,6 +212,13 @@ fn Calibration.add(edit self, sample: F32) -> Baseline? {
 }
 
 // Claims are written in terms of these definitions, which are never compiled.
+
+// Whether a usable pace has moved by no more than this fraction of itself.
+pub spec fn is_within_drift(from: Pace, to: Pace, fraction: F64) -> Bool {
+  if 0.0 < from < F64.infinity() {
+    not (to < from - from * fraction or to > from + from * fraction)
+  }
+}
 
 pub spec fn Baseline.is_paced_like(self, other: Baseline) -> Bool {
   identical(@pace, other.pace) and identical(@scatter, other.scatter)

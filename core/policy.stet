@@ -4,6 +4,8 @@ import ./sign_test { Significance }
 // With no tolerance at all, rounding could make every report of a steady task slow.
 pub type Percent = Int where it >= 1
 
+pub type PercentPerSecond = Int where it >= 0
+
 pub data Policy {
   // The first pause, which doubles with each slow verdict until it reaches the ceiling.
   min_pause: Duration = 1s,
@@ -19,4 +21,14 @@ pub data Policy {
   // Once its pauses add up to this, without nine normal verdicts in a row between them, its pace is
   // learned afresh. With none, it never is.
   relearn_after: Duration? = 8h,
+  // How far a verdict may move the learned pace, up or down, for each second of running time in its
+  // evidence. With 0 the pace holds still, and with none there's no limit. It doesn't apply to the
+  // first pace, to relearning or to the scatter.
+  drift_limit: PercentPerSecond? = none,
 } where 0s < min_pause <= max_pause and (relearn_after is not some(limit) or limit > 0s)
+
+// Returns the fraction of itself that the pace may move by in this much running time, or none if
+// there's no limit.
+pub fn max_drift(rules: Policy, running_time: Duration) -> F64? {
+  F64(try rules.drift_limit) / 100.0 * running_time.float_seconds()
+}

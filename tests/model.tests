@@ -1,7 +1,9 @@
 // Compares the regulator with a plain version that's written from SPEC.md, README.md and NOTES.md.
 // It keeps every report, and works each answer out from that history. It's told nothing by the
 // regulator, and learns the pace for itself.
-import polite { Baseline, Decision, Evidence, Policy, Refusal, Regulator, Verdict }
+import polite {
+  Baseline, Decision, Evidence, PercentPerSecond, Policy, Refusal, Regulator, Verdict,
+}
 import random
 
 data Report { work: Int, micros: Int }
@@ -75,6 +77,12 @@ fn baseline_after(before: Baseline, reports: [Report]) -> Baseline {
   Baseline { pace, scatter }
 }
 
+// A move of more than the limit's percent of the pace, for each second, is cut to exactly that.
+fn within_limit(before: F64, after: F64, percent: Int, running_time: Duration) -> F64 {
+  most = before * (F64(percent) / 100.0 * running_time.float_seconds())
+  if after > before { min(after, before + most) } else { max(after, before - most) }
+}
+
 fn Model.relearn(edit self) {
   @baseline = none
   @first_reports.clear()
@@ -127,7 +135,13 @@ fn Model.report(edit self, work: Int) -> Verdict? {
   // A test is learned from if it ended as normal, and so did the 8 before it.
   recent = copy @decisions[@forgotten_at..]
   if recent.last_items(9).all(decision => decision == :normal) {
-    @baseline = baseline_after(baseline, @on_trial)
+    var learned = baseline_after(baseline, @on_trial)
+    if @rules.drift_limit is some(percent) {
+      learned.pace =
+        within_limit(baseline.pace, learned.pace, percent, verdict.evidence.running_time)
+    }
+
+    @baseline = learned
   }
 
   @on_trial.clear()
@@ -270,6 +284,7 @@ fn Pair.run(edit self, step: Step) {
 fn any_policy(edit rng: random.Rng) -> Policy {
   levels = [0.05, 0.2, 0.3, 0.499, 0.25, 0.03125, 0.001, 1e-9]
   limits: [Duration?; 4] = [none, 1us, 9ms, 250ms]
+  drift_limits: [PercentPerSecond?; 6] = [none, none, 0, 1, 200, Int.max_value()]
   Policy {
     min_pause: 3ms,
     max_pause: [3ms, 12ms, 100ms][rng.below(3)],
@@ -277,6 +292,7 @@ fn any_policy(edit rng: random.Rng) -> Policy {
     slow_level: levels[rng.below(levels.size)],
     normal_level: levels[rng.below(levels.size)],
     relearn_after: limits[rng.below(limits.size)],
+    drift_limit: drift_limits[rng.below(drift_limits.size)],
   }
 }
 
