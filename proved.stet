@@ -242,7 +242,11 @@ pub fn steady_task_is_never_suspended(
   var regulator = Regulator.new(start, rules), now = start
   for batch in batches {
     invariant regulator.knows_only_paces(quickest, slowest)
+
+    // Nothing is carried into this report, so its pace is its batch's own.
     invariant regulator.has_clean_slate() and regulator.suspended_until() is none
+
+    // The regulator has been told of all the time so far.
     invariant regulator.latest() == now
 
     now += batch.running_time
@@ -255,7 +259,6 @@ pub fn steady_task_is_never_suspended(
 
     prove regulator.tally_with(batch.work, now).slow == 0
     _ = regulator.report(batch.work, now)
-    prove regulator.knows_only_paces(quickest, slowest)
     if regulator.suspended_until() is not none { return false }
   }
 
