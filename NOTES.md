@@ -14,15 +14,22 @@ None.
 8. A pace that keeps getting a task suspended is given up after `relearn_after` of pauses, even if some tests pass by luck.
 9. Stopping, saving and restarting never loses or adds to the pauses that count toward giving up a pace, and never makes a lucky test count for more.
 10. Under a drift limit, no verdict moves a pace that's kept further than its running time allows.
+11. One kind's reports are never evidence about another kind, and are never learned into its pace.
+12. One kind's good verdicts never keep another's stale pace from being given up.
+13. A task that's left alone, with each kind at its own steady pace, is never suspended, however it mixes them.
 
 ## Other rules
-- A report with no work, or no running time, is merged into the next one.
+- All the running time since the task's last report belongs to the kind that the next report names. A report with no work, or no running time, is merged into the next of its own kind, even across a suspension or relearning.
+- A suspension that the regulator orders discards the other kinds' counted reports that await a verdict, unlearned, and leaves the rest of theirs alone. No other verdict touches them, and nor does a task's own stop.
+- A pause counts only against the kind that earned it, and only that kind's normal verdicts clear the count.
 - A test that's undecided after 32 reports is inconclusive. The task runs on, and its next pause stays as it was.
-- Only tests that end as normal are learned from, and one report moves the pace by at most 1/256, and never past itself. After a slow or inconclusive verdict, the next 8 normal ones aren't learned from, even across a restart.
+- Only tests that end as normal are learned from, and one report moves the pace by at most 1/256, and never past itself. After a slow or inconclusive verdict on a kind, its next 8 normal ones aren't learned from, even across a restart.
 - A drift limit is applied to each verdict by itself. Neither the part of a move that was cut nor an allowance that wasn't used is carried forward.
-- Relearning doesn't reset the next pause. Only a normal verdict does.
-- A stored baseline is refused if its pauses are negative, if its normal verdicts in a row are outside 0 to 9, or if it has pauses beside nine of them, since the ninth clears the pauses.
+- Relearning doesn't reset the next pause. Only a normal verdict does, on any kind.
+- A stored baseline is refused if its pauses are negative, if its normal verdicts in a row are outside 0 to 9, or if it has pauses beside nine of them, since the ninth clears the pauses. One that's refused, for any kind, refuses the whole start.
 - A time that's earlier than one already given is refused, and so is resuming a task that's running.
 - In the kernel, each resource serves requests in the order they arrive. Ties go to the foreground, and then to the job that's listed first.
-- The kernel reports each unit of a background task except its last, after which there's nothing to suspend.
+- The kernel reports each unit of a background task as its phase's kind, except the last of the whole job, after which there's nothing to suspend.
+- A phase with no units is skipped, and a job with no phases or no rounds has no work. If a job has units of its own as well as phases, those come first in each round, as kind 0.
+- A background task's baselines are checked before any verdict, even if it has no work.
 - A simulation whose times pass a Duration's range, about 36,000 years, fails with `TooLong`.
