@@ -25,6 +25,11 @@ pub type Policy = policy.Policy
 pub type Pace = pace.Pace
 pub type Baseline = pace.Baseline
 
+const kind_count = 4
+
+// Each kind of work that a task does has its own pace, and its own sign test.
+pub type Kind = Int where 0 <= it < kind_count
+
 pub type Decision =
   // The task is slow. Stop it for this long, and then call `resume`.
   | suspend(Duration)
@@ -33,8 +38,10 @@ pub type Decision =
   // 32 reports settled nothing. The task runs on, and its next pause stays as it was.
   | inconclusive
 
-// What the reports since the previous verdict showed.
+// What one kind's reports since its previous verdict showed.
 pub data Evidence {
+  // The kind of work that the verdict is about.
+  kind: Kind = 0,
   slow_reports: Int,
   normal_reports: Int,
   // The chance that a fair coin would put the larger of those counts so far ahead.
@@ -71,40 +78,48 @@ InvalidBaseline is Shown {
   }
 }
 
-// The reports since the last verdict. Work is an F64 so that no total of it can overflow.
+// The reports that await a verdict. Work is an F64 so that no total of it can overflow.
 type Trial { tally: Tally = Tally {}, work: F64 = 0.0, running_time: Duration = 0s }
+
+// All that's kept about one kind of work.
+type Ledger {
+  learner: Learner,
+  // What was reported with no running time or with no work, and waits to be merged into the next.
+  carried_work: F64 = 0.0,
+  carried_time: Duration = 0s,
+  trial: Trial = Trial {},
+}
+  claim @trial.tally.size() < sign_test.max_reports and @trial.running_time >= 0s
+  claim @carried_time >= 0s
 
 // All that's kept about one task. It has a fixed size, and no call uses the heap.
 pub type Regulator {
   pub readonly policy: Policy,
   // How long the next slow verdict will suspend the task for.
   pub readonly next_pause: Duration,
-  learner: Learner,
+  // It counts the running time since the last report, whose kind isn't known until the next.
   stopwatch: Stopwatch,
-  // Work that was reported before any running time had passed.
-  untimed_work: F64,
-  trial: Trial,
+  ledgers: [Ledger; kind_count],
 }
   claim @policy.min_pause <= @next_pause <= @policy.max_pause
-  claim @trial.tally.size() < sign_test.max_reports and @trial.running_time >= 0s
   claim every pub method except [report] { @next_pause == old @next_pause }
   claim every pub method { identical(@policy, old @policy) }
 
 // Starts to regulate a task that's running at `now`.
 pub fn Regulator.new(now: MonotonicTime, rules: Policy = Policy {}) -> Regulator {
   claim result.next_pause == rules.min_pause and result.suspended_until() is none
-  claim result.trial.tally.size() == 0
-  claim identical(result.policy, rules) and result.baseline() is none
-  claim result.latest() == now and result.unjudged_time() == 0s
+  claim identical(result.policy, rules) and result.latest() == now
+  claim every kind: Kind {
+    result.baseline(kind) is none and result.has_nothing_unjudged(kind)
+  }
+
   claim never allocates
 
   Regulator {
     policy: rules,
     next_pause: rules.min_pause,
-    learner: Learner.new(),
     stopwatch: Stopwatch.new(now),
-    untimed_work: 0.0,
-    trial: Trial {},
+    ledgers: [Ledger { learner: Learner.new() }; kind_count],
   }
 }
 
@@ -119,9 +134,8 @@ pub fn Regulator.with_baseline(
   claim if succeeds {
     result.next_pause == rules.min_pause
       and result.suspended_until() is none
-      and result.trial.tally.size() == 0
       and result.latest() == now
-      and result.unjudged_time() == 0s
+      and every kind: Kind { result.has_nothing_unjudged(kind) }
   }
 
   claim succeeds == (has_usable_pace(baseline) and has_possible_counts(baseline))
@@ -131,23 +145,28 @@ pub fn Regulator.with_baseline(
 
   if not baseline.is_valid() { fail InvalidBaseline {} }
 
-  Regulator { ..Regulator.new(now, rules), learner: Learner.starting_from(baseline) }
+  var regulator = Regulator.new(now, rules)
+  regulator.ledgers[0].learner = Learner.starting_from(baseline)
+  regulator
 }
 
-// Returns what to save for the next run: the uncontended pace, and the counts toward relearning it.
-// It's none while the pace is being learned, and any that was saved before should then be
-// discarded.
-pub fn Regulator.baseline(self) -> Baseline? { @learner.baseline() }
+// Returns what to save for the next run: a kind's uncontended pace, and the counts toward
+// relearning it. It's none while the pace is being learned, and any that was saved before should
+// then be discarded.
+pub fn Regulator.baseline(self, kind: Kind = 0) -> Baseline? { @ledgers[kind].learner.baseline() }
 
 // Returns the earliest time at which the task may be resumed, or none if it's running.
 pub fn Regulator.suspended_until(self) -> MonotonicTime? { @stopwatch.stopped_until }
 
 // Takes the work that was completed since the last report, in any unit that costs about the same
-// each time, and returns a verdict if there's now enough evidence for one.
+// each time for its kind, and returns a verdict if there's now enough evidence for one. All the
+// running time since the last report, of whatever kind, belongs to this one.
 //
-// A report with no work, or no running time, has no pace, so it's merged into the next.
-pub fn Regulator.report(edit self, work: Size, now: MonotonicTime) -> Verdict? fails Refusal {
+// A report with no work, or no running time, has no pace, so it's merged into the next of its kind.
+pub fn Regulator.report(edit self, work: Size, now: MonotonicTime, kind: Kind = 0) -> Verdict?
+    fails Refusal {
   spec before = old self
+  spec trial_before = before.ledgers[kind].trial
 
   claim fails == (now < before.stopwatch.latest or before.suspended_until() is not none)
   claim if fails { identical(self, before) }
@@ -156,50 +175,59 @@ pub fn Regulator.report(edit self, work: Size, now: MonotonicTime) -> Verdict? f
   // A report is counted at most once, and a verdict uses up the reports that it's based on.
   claim if succeeds {
     match result {
-      none => counts_at_most_one_more(before.trial.tally, @trial.tally.slow, @trial.tally.normal)
-      some(Verdict { evidence, .. }) => @trial.tally.size() == 0
+      none => counts_at_most_one_more(
+        trial_before.tally,
+        @ledgers[kind].trial.tally.slow,
+        @ledgers[kind].trial.tally.normal,
+      )
+      some(Verdict { evidence, .. }) => @ledgers[kind].trial.tally.size() == 0
         and counts_at_most_one_more(
-          before.trial.tally, evidence.slow_reports, evidence.normal_reports,
+          trial_before.tally, evidence.slow_reports, evidence.normal_reports,
         )
     }
   }
 
   // Once the pace is known, every report that has one is counted, and on the right side.
-  spec tally = before.tally_with(work, now)
+  spec tally = before.tally_with(work, now, kind)
   claim if succeeds {
     match result {
-      none => @trial.tally == tally
-      some(Verdict { evidence, .. }) => evidence.describes(tally, before)
+      none => @ledgers[kind].trial.tally == tally
+      some(Verdict { evidence, .. }) => evidence.describes(tally, before, kind)
     }
   }
 
   // A verdict comes when the caller's levels justify it, and no later.
   claim if succeeds and result is some(verdict) { verdict.is_justified(@policy) }
-  claim if succeeds and tally != before.trial.tally {
+  claim if succeeds and tally != trial_before.tally {
     (result?.decision is some(:suspend(_)))
         == (tally.slow > tally.normal and tally.chance() <= @policy.slow_level)
       and (result?.decision == :normal)
         == (tally.normal > tally.slow and tally.chance() <= @policy.normal_level)
   }
 
-  // The only time that's added to the evidence is that since the last report or `resume`.
+  // The only time that's added to the evidence is that since the last report, less any that was
+  // spent suspended, and that of this kind's reports that were merged into this one.
+  spec time = before.time_of(now, kind)
   claim if succeeds and result is some(verdict) {
-    verdict.evidence.running_time
-        == before.trial.running_time + before.stopwatch.counted + (now - before.stopwatch.latest)
-      and @stopwatch.counted == 0s
-      and @trial.running_time == 0s
+    verdict.evidence.running_time == trial_before.running_time + time
+      and @ledgers[kind].carried_time == 0s
+      and @ledgers[kind].trial.running_time == 0s
   }
 
   // With no verdict, that time waits for the next one, unless it went into learning the first pace.
-  spec time = before.stopwatch.counted + (now - before.stopwatch.latest)
-  spec has_pace = before.pace_of(work, now) is not none
-  spec time_on_trial = if has_pace and before.baseline() is not none { time } else { 0s }
+  spec has_pace = before.pace_of(work, now, kind) is not none
+  spec time_on_trial = if has_pace and before.baseline(kind) is not none { time } else { 0s }
   claim if succeeds and result is none {
-    @stopwatch.counted == (if has_pace { 0s } else { time })
-      and @trial.running_time == before.trial.running_time + time_on_trial
+    @ledgers[kind].carried_time == (if has_pace { 0s } else { time })
+      and @ledgers[kind].trial.running_time == trial_before.running_time + time_on_trial
   }
 
-  claim if succeeds { @stopwatch.latest == now }
+  claim if succeeds { @stopwatch.latest == now and @stopwatch.counted == 0s }
+
+  // A report leaves the other kinds alone.
+  claim every other: Kind {
+    if other != kind { identical(@ledgers[other], before.ledgers[other]) }
+  }
 
   // Only a slow verdict suspends a task, and only a verdict changes its next pause.
   claim if succeeds {
@@ -213,17 +241,17 @@ pub fn Regulator.report(edit self, work: Size, now: MonotonicTime) -> Verdict? f
   }
 
   // Only a normal verdict changes the pace or scatter, unless they're dropped to be learned afresh.
-  claim if succeeds and before.baseline() is some(known) and result?.decision != :normal {
-    (@baseline() is some(kept) and kept.is_paced_like(known))
-      or (@baseline() is none and @suspended_until() is not none)
+  claim if succeeds and before.baseline(kind) is some(known) and result?.decision != :normal {
+    (@baseline(kind) is some(kept) and kept.is_paced_like(known))
+      or (@baseline(kind) is none and @suspended_until() is not none)
   }
 
   // Under a drift limit, it moves the pace no further than its running time allows.
   claim if succeeds
       and result is some(verdict)
       and @policy.drift_limit is some(percent)
-      and before.baseline() is some(known)
-      and @baseline() is some(kept) {
+      and before.baseline(kind) is some(known)
+      and @baseline(kind) is some(kept) {
     pace.is_within_drift(
       known.pace,
       kept.pace,
@@ -233,35 +261,37 @@ pub fn Regulator.report(edit self, work: Size, now: MonotonicTime) -> Verdict? f
 
   // Any other verdict leaves no trace of its reports for a later one to learn from.
   claim if succeeds and result is some(verdict) and verdict.decision != :normal {
-    identical(@learner, Learner.new())
-      or (before.baseline() is some(known) and @learner.is_back_at(known))
+    identical(@ledgers[kind].learner, Learner.new())
+      or (before.baseline(kind) is some(known) and @ledgers[kind].learner.is_back_at(known))
   }
 
   // The pace is dropped just when the pauses since it was last confirmed reach the caller's limit.
-  claim if succeeds and before.baseline() is some(known) {
+  claim if succeeds and before.baseline(kind) is some(known) {
     match result?.decision {
       some(:suspend(pause)) => if @policy.relearn_after is some(limit)
           and known.paused + pause >= limit {
-        @baseline() is none
+        @baseline(kind) is none
       } else {
-        @has_counts(known.paused + pause, 0)
+        @has_counts(kind, known.paused + pause, 0)
       }
       some(:normal) => if known.normal_in_a_row >= 8 {
-        @has_counts(0s, 9)
+        @has_counts(kind, 0s, 9)
       } else {
-        @has_counts(known.paused, known.normal_in_a_row + 1)
+        @has_counts(kind, known.paused, known.normal_in_a_row + 1)
       }
-      some(:inconclusive) => @has_counts(known.paused, 0)
-      none => @has_counts(known.paused, known.normal_in_a_row)
+      some(:inconclusive) => @has_counts(kind, known.paused, 0)
+      none => @has_counts(kind, known.paused, known.normal_in_a_row)
     }
   }
 
   // A pace that has just been learned has nothing counted against it.
-  claim if before.baseline() is none and @baseline() is not none { @has_counts(0s, 9) }
+  claim if before.baseline(kind) is none and @baseline(kind) is not none {
+    @has_counts(kind, 0s, 9)
+  }
 
   // The counts that it would save are ones that the next run accepts.
-  claim if before.baseline() is not some(known) or has_possible_counts(known) {
-    @baseline() is not some(saved) or has_possible_counts(saved)
+  claim if before.baseline(kind) is not some(known) or has_possible_counts(known) {
+    @baseline(kind) is not some(saved) or has_possible_counts(saved)
   }
 
   claim never allocates
@@ -271,30 +301,32 @@ pub fn Regulator.report(edit self, work: Size, now: MonotonicTime) -> Verdict? f
   if @suspended_until() is not none { fail :suspended }
 
   @stopwatch.advance(now)
-  @untimed_work += F64(work)
-  if @untimed_work == 0.0 or @stopwatch.counted == 0s { return none }
+  edit ledger = @ledgers[kind]
+  ledger.carried_work += F64(work)
+  ledger.carried_time += @stopwatch.lap()
+  if ledger.carried_work == 0.0 or ledger.carried_time == 0s { return none }
 
-  units = replace(edit @untimed_work, 0.0)
-  running_time = @stopwatch.lap()
+  units = replace(edit ledger.carried_work, 0.0)
+  running_time = replace(edit ledger.carried_time, 0s)
   sample = F64(running_time.micros()) / units
-  known = @learner.baseline()
-  @learner.observe(sample)
+  known = ledger.learner.baseline()
+  ledger.learner.observe(sample)
   baseline = try known
   slow_above = baseline.slow_above(@policy.tolerance_percent)
 
-  var trial = @trial
+  var trial = ledger.trial
   trial.tally.add(sample > slow_above)
   trial.work += units
   trial.running_time += running_time
   finding = trial.tally.finding(@policy.slow_level, @policy.normal_level) else {
-    @trial = trial
+    ledger.trial = trial
     return none
   }
 
-  @trial = Trial {}
+  ledger.trial = Trial {}
   Verdict {
-    decision: @act_on(finding, trial.running_time),
-    evidence: trial.evidence(baseline.pace, slow_above),
+    decision: @act_on(finding, kind, trial.running_time),
+    evidence: trial.evidence(kind, baseline.pace, slow_above),
   }
 }
 
@@ -345,45 +377,57 @@ pub fn Regulator.resume(edit self, now: MonotonicTime) fails Refusal {
   @stopwatch.start()
 }
 
-// Forgets the pace, and the reports that were compared with it. Call this when the task moves on to
-// work that has a different cost. It doesn't end a pause, or change the next one.
+// Forgets every kind's pace, and the reports that were compared with it. Call this when the task's
+// work comes to have a different cost. It doesn't end a pause, or change the next one.
 pub fn Regulator.relearn(edit self) {
-  claim identical(@stopwatch, old @stopwatch) and @trial.tally.size() == 0
-  claim @baseline() is none
+  claim identical(@stopwatch, old @stopwatch)
+  claim every kind: Kind {
+    @baseline(kind) is none and @ledgers[kind].trial.tally.size() == 0
+  }
 
+  for edit ledger in @ledgers { ledger.relearn() }
+}
+
+fn Ledger.relearn(edit self) {
   @learner = Learner.new()
   @trial = Trial {}
 }
 
-fn Regulator.act_on(edit self, finding: sign_test.Finding, running_time: Duration) -> Decision {
+fn Regulator.act_on(
+  edit self,
+  finding: sign_test.Finding,
+  kind: Kind,
+  running_time: Duration,
+) -> Decision {
   match finding {
     :slow => {
       pause = @next_pause
       @next_pause = min(pause * 2, @policy.max_pause)
       @stopwatch.stop(pause)
-      @learner.reject(pause)
+      @ledgers[kind].learner.reject(pause)
       if @policy.relearn_after is some(limit)
-          and @baseline() is some(known)
+          and @baseline(kind) is some(known)
           and known.paused >= limit {
-        @relearn()
+        @ledgers[kind].relearn()
       }
 
       :suspend(pause)
     }
     :normal => {
       @next_pause = @policy.min_pause
-      @learner.accept(policy.max_drift(@policy, running_time))
+      @ledgers[kind].learner.accept(policy.max_drift(@policy, running_time))
       :normal
     }
     :inconclusive => {
-      @learner.reject()
+      @ledgers[kind].learner.reject()
       :inconclusive
     }
   }
 }
 
-fn Trial.evidence(self, expected_pace: Pace, slow_above: Pace) -> Evidence {
+fn Trial.evidence(self, kind: Kind, expected_pace: Pace, slow_above: Pace) -> Evidence {
   Evidence {
+    kind,
     slow_reports: @tally.slow,
     normal_reports: @tally.normal,
     chance: @tally.chance(),
@@ -399,9 +443,14 @@ fn Trial.evidence(self, expected_pace: Pace, slow_above: Pace) -> Evidence {
 // The latest time that the regulator was given.
 internal spec fn Regulator.latest(self) -> MonotonicTime { @stopwatch.latest }
 
-// The running time up to `latest` that no verdict has used.
-internal spec fn Regulator.unjudged_time(self) -> Duration {
-  @trial.running_time + @stopwatch.counted
+// The running time up to `latest` that a verdict on this kind would use, if the next report gave
+// one.
+internal spec fn Regulator.unjudged_time(self, kind: Kind) -> Duration {
+  @ledgers[kind].trial.running_time + @ledgers[kind].carried_time + @stopwatch.counted
+}
+
+internal spec fn Regulator.has_nothing_unjudged(self, kind: Kind) -> Bool {
+  @ledgers[kind].trial.tally.size() == 0 and @unjudged_time(kind) == 0s
 }
 
 // Whether two regulators differ only in what their clocks read.
@@ -419,8 +468,15 @@ internal spec fn Regulator.has_same_past(self, other: Regulator) -> Bool {
 }
 
 // Whether it has a pace, and would save these counts with it.
-internal spec fn Regulator.has_counts(self, paused: Duration, normal_in_a_row: Int) -> Bool {
-  @baseline() is some(known) and known.paused == paused and known.normal_in_a_row == normal_in_a_row
+internal spec fn Regulator.has_counts(
+  self,
+  kind: Kind,
+  paused: Duration,
+  normal_in_a_row: Int,
+) -> Bool {
+  @baseline(kind) is some(known)
+    and known.paused == paused
+    and known.normal_in_a_row == normal_in_a_row
 }
 
 internal spec fn has_usable_pace(baseline: Baseline) -> Bool {
@@ -433,23 +489,37 @@ internal spec fn has_possible_counts(baseline: Baseline) -> Bool {
     or (baseline.paused == 0s and baseline.normal_in_a_row == 9)
 }
 
-internal spec fn Regulator.knows_only_paces(self, quickest: Pace, slowest: Pace) -> Bool {
-  @learner.is_within(quickest, slowest)
+internal spec fn Regulator.knows_only_paces(
+  self,
+  quickest: Pace,
+  slowest: Pace,
+  kind: Kind,
+) -> Bool {
+  @ledgers[kind].learner.is_within(quickest, slowest)
 }
 
 // Whether no slow report is on trial, and no work or time waits to be merged into the next report.
-internal spec fn Regulator.has_clean_slate(self) -> Bool {
-  @trial.tally.slow == 0 and identical(@untimed_work, 0.0) and @stopwatch.counted == 0s
+internal spec fn Regulator.has_clean_slate(self, kind: Kind) -> Bool {
+  ledger = @ledgers[kind]
+  ledger.trial.tally.slow == 0
+    and identical(ledger.carried_work, 0.0)
+    and ledger.carried_time == 0s
+    and @stopwatch.counted == 0s
 }
 
 spec fn counts_at_most_one_more(before: Tally, slow: Int, normal: Int) -> Bool {
   slow >= before.slow and normal >= before.normal and slow + normal <= before.size() + 1
 }
 
+// The running time of a report that's made at `now`, with that of any that are merged into it.
+spec fn Regulator.time_of(self, now: MonotonicTime, kind: Kind) -> Duration {
+  @ledgers[kind].carried_time + (@stopwatch.counted + (now - @stopwatch.latest))
+}
+
 // The pace of a report that's made at `now`, or none if it has to be merged into the next.
-internal spec fn Regulator.pace_of(self, work: Size, now: MonotonicTime) -> Pace? {
-  units = @untimed_work + F64(work)
-  time = @stopwatch.counted + (now - @stopwatch.latest)
+internal spec fn Regulator.pace_of(self, work: Size, now: MonotonicTime, kind: Kind) -> Pace? {
+  units = @ledgers[kind].carried_work + F64(work)
+  time = @time_of(now, kind)
   if units == 0.0 or time == 0s { none } else { F64(time.micros()) / units }
 }
 
@@ -458,11 +528,11 @@ spec fn slowest_normal_pace(baseline: Baseline, rules: Policy) -> Pace {
   baseline.pace + max(tolerated, baseline.pace * baseline.scatter)
 }
 
-// The counts since the last verdict, including a report that's made at `now`.
-internal spec fn Regulator.tally_with(self, work: Size, now: MonotonicTime) -> Tally {
-  tally = @trial.tally
-  baseline = @baseline() else return tally
-  sample = @pace_of(work, now) else return tally
+// A kind's counts that await a verdict, including a report that's made at `now`.
+internal spec fn Regulator.tally_with(self, work: Size, now: MonotonicTime, kind: Kind) -> Tally {
+  tally = @ledgers[kind].trial.tally
+  baseline = @baseline(kind) else return tally
+  sample = @pace_of(work, now, kind) else return tally
   if sample > slowest_normal_pace(baseline, @policy) {
     Tally { ..tally, slow: tally.slow + 1 }
   } else {
@@ -470,8 +540,9 @@ internal spec fn Regulator.tally_with(self, work: Size, now: MonotonicTime) -> T
   }
 }
 
-spec fn Evidence.describes(self, tally: Tally, judge: Regulator) -> Bool {
-  judge.baseline() is some(baseline)
+spec fn Evidence.describes(self, tally: Tally, judge: Regulator, kind: Kind) -> Bool {
+  judge.baseline(kind) is some(baseline)
+    and @kind == kind
     and @slow_reports == tally.slow
     and @normal_reports == tally.normal
     and identical(@chance, tally.chance())

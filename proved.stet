@@ -59,9 +59,9 @@ pub fn only_running_time_is_counted(
   var latest = start, ran = 0s, is_running = true, knew_pace = false
   for (now, call) in calls {
     invariant regulator.latest() == latest and (regulator.suspended_until() is none) == is_running
-    invariant regulator.unjudged_time() <= ran
+    invariant regulator.unjudged_time(0) <= ran
     invariant if knew_pace {
-      regulator.unjudged_time() == ran and regulator.baseline() is not none
+      regulator.unjudged_time(0) == ran and regulator.baseline() is not none
     }
 
     var verdict: Verdict? = none
@@ -241,10 +241,10 @@ pub fn steady_task_is_never_suspended(
 
   var regulator = Regulator.new(start, rules), now = start
   for batch in batches {
-    invariant regulator.knows_only_paces(quickest, slowest)
+    invariant regulator.knows_only_paces(quickest, slowest, 0)
 
     // Nothing is carried into this report, so its pace is its batch's own.
-    invariant regulator.has_clean_slate() and regulator.suspended_until() is none
+    invariant regulator.has_clean_slate(0) and regulator.suspended_until() is none
 
     // The regulator has been told of all the time so far.
     invariant regulator.latest() == now
@@ -257,7 +257,7 @@ pub fn steady_task_is_never_suspended(
       proof tolerance_covers(baseline, rules.tolerance_percent, batch.pace(), quickest, slowest)
     }
 
-    prove regulator.tally_with(batch.work, now).slow == 0
+    prove regulator.tally_with(batch.work, now, 0).slow == 0
     _ = regulator.report(batch.work, now)
     if regulator.suspended_until() is not none { return false }
   }
@@ -266,8 +266,8 @@ pub fn steady_task_is_never_suspended(
 }
 
 proof fn pace_is_its_own(regulator: Regulator, batch: Batch, now: MonotonicTime) {
-  require regulator.has_clean_slate(), now - regulator.latest() == batch.running_time
-  claim identical(regulator.pace_of(batch.work, now), batch.pace())
+  require regulator.has_clean_slate(0), now - regulator.latest() == batch.running_time
+  claim identical(regulator.pace_of(batch.work, now, 0), batch.pace())
 }
 
 proof fn tolerance_covers(

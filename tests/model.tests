@@ -2,7 +2,7 @@
 // It keeps every report, and works each answer out from that history. It's told nothing by the
 // regulator, and learns the pace for itself.
 import polite {
-  Baseline, Decision, Evidence, PercentPerSecond, Policy, Refusal, Regulator, Verdict,
+  Baseline, Decision, Evidence, Kind, PercentPerSecond, Policy, Refusal, Regulator, Verdict,
 }
 import random
 
@@ -10,22 +10,31 @@ data Report { work: Int, micros: Int }
 
 fn Report.pace(self) -> F64 { F64(@micros) / F64(@work) }
 
-type Model {
-  rules: Policy,
-  // One entry for each stretch of time since the last report that had a pace, and whether the task
-  // was running in it.
-  stretches: List<(Int, Bool)> = [],
-  work: Int = 0,
+// What has happened to one kind of work.
+type History {
+  // Its reports since the last one that had a pace.
+  unmerged: List<Report> = [],
   first_reports: List<Report> = [],
   baseline: Baseline?,
   on_trial: List<Report> = [],
+  // The decisions on it since its pace was last forgotten, in this run and earlier ones.
   decisions: List<Decision> = [],
-  // How many decisions had been made when the pace was last forgotten.
-  forgotten_at: Int = 0,
-  // How many had been made when this run began.
-  restarted_at: Int = 0,
+}
+
+type Model {
+  rules: Policy,
+  // One entry for each stretch of time since the last report, and whether the task was running in
+  // it.
+  stretches: List<(Int, Bool)> = [],
+  kinds: List<History>,
+  // This run's decisions, on any kind.
+  decisions: List<Decision> = [],
   // While the task is suspended, the microseconds until it may be resumed.
   must_wait: Int? = none,
+}
+
+fn sum_of(reports: [Report]) -> Report {
+  Report { work: reports.sum(report => report.work), micros: reports.sum(report => report.micros) }
 }
 
 fn choose(n: Int, k: Int) -> Int {
@@ -56,7 +65,7 @@ fn pauses_since_normal(decisions: [Decision], in_a_row: Int) -> List<Duration> {
 // The minimum, times two for each of this run's suspensions since the last normal verdict, up to
 // the ceiling.
 fn Model.pause(self) -> Duration {
-  doublings = pauses_since_normal(@decisions[@restarted_at..], 1).size
+  doublings = pauses_since_normal(@decisions, 1).size
   min(@rules.min_pause * (1 << min(doublings, 40)), @rules.max_pause)
 }
 
@@ -83,44 +92,44 @@ fn within_limit(before: F64, after: F64, percent: Int, running_time: Duration) -
   if after > before { min(after, before + most) } else { max(after, before - most) }
 }
 
-fn Model.relearn(edit self) {
-  @baseline = none
-  @first_reports.clear()
-  @on_trial.clear()
-  @forgotten_at = @decisions.size
-}
+fn History.relearn(edit self) { self = History { unmerged: @unmerged, baseline: none } }
 
 // The pace and scatter, with both counts worked out from the decisions since they were learned.
-fn Model.saved(self) -> Baseline? {
+fn History.saved(self) -> Baseline? {
   baseline = try @baseline
-  recent = @decisions[@forgotten_at..]
-  last_failure = recent.find_last_where(decision => decision != :normal)
+  last_failure = @decisions.find_last_where(decision => decision != :normal)
   Baseline {
     ..baseline,
-    paused: pauses_since_normal(recent, 9).sum(pause => pause.micros()) * 1us,
-    normal_in_a_row: last_failure.map(at => min(recent.size - 1 - at, 9)) else 9,
+    paused: pauses_since_normal(@decisions, 9).sum(pause => pause.micros()) * 1us,
+    normal_in_a_row: last_failure.map(at => min(@decisions.size - 1 - at, 9)) else 9,
   }
 }
 
-// A new run has the same history of decisions, and nothing that was waiting for one.
+// A new run has each kind's history of decisions, and nothing that was waiting for one.
 fn Model.restart(edit self, rules: Policy) {
-  self = Model {
-    rules,
-    baseline: @baseline,
-    decisions: @decisions,
-    forgotten_at: @forgotten_at,
-    restarted_at: @decisions.size,
-  }
+  kinds =
+    @kinds.map(history => History { baseline: history.baseline, decisions: history.decisions })
+  self = Model { rules, kinds }
 }
 
-fn Model.report(edit self, work: Int) -> Verdict? {
-  @work += work
+fn Model.report(edit self, work: Int, kind: Kind) -> Verdict? {
   micros = @stretches.sum(((length, was_running)) => if was_running { length } else { 0 })
-  if @work == 0 or micros == 0 { return none }
-
-  report = Report { work: @work, micros }
-  @work = 0
   @stretches.clear()
+  baseline = try @kinds[kind].file(Report { work, micros })
+  verdict = try @verdict(baseline, kind)
+  @decisions.push(verdict.decision)
+  if verdict.decision is :suspend(pause) { @must_wait = pause.micros() }
+  @kinds[kind].close_trial(baseline, verdict, @rules)
+  verdict
+}
+
+// If this puts a report on trial, it returns the baseline to judge it by.
+fn History.file(edit self, latest: Report) -> Baseline? {
+  @unmerged.push(latest)
+  report = sum_of(@unmerged)
+  if report.work == 0 or report.micros == 0 { return none }
+
+  @unmerged.clear()
   baseline = @baseline else {
     @first_reports.push(report)
     if @first_reports.size == 31 { @baseline = first_baseline(@first_reports) }
@@ -128,15 +137,16 @@ fn Model.report(edit self, work: Int) -> Verdict? {
   }
 
   @on_trial.push(report)
-  verdict = try @verdict(baseline)
+  baseline
+}
+
+fn History.close_trial(edit self, baseline: Baseline, verdict: Verdict, rules: Policy) {
   @decisions.push(verdict.decision)
-  if verdict.decision is :suspend(pause) { @must_wait = pause.micros() }
 
   // A test is learned from if it ended as normal, and so did the 8 before it.
-  recent = copy @decisions[@forgotten_at..]
-  if recent.last_items(9).all(decision => decision == :normal) {
+  if @decisions.last_items(9).all(decision => decision == :normal) {
     var learned = baseline_after(baseline, @on_trial)
-    if @rules.drift_limit is some(percent) {
+    if rules.drift_limit is some(percent) {
       learned.pace =
         within_limit(baseline.pace, learned.pace, percent, verdict.evidence.running_time)
     }
@@ -145,20 +155,20 @@ fn Model.report(edit self, work: Int) -> Verdict? {
   }
 
   @on_trial.clear()
-  paused = pauses_since_normal(recent, 9).sum(pause => pause.micros())
-  is_at_limit = @rules.relearn_after is some(limit) and paused >= limit.micros()
+  paused = pauses_since_normal(@decisions, 9).sum(pause => pause.micros())
+  is_at_limit = rules.relearn_after is some(limit) and paused >= limit.micros()
   if is_at_limit and verdict.decision is :suspend(_) { @relearn() }
-  verdict
 }
 
-fn Model.verdict(self, baseline: Baseline) -> Verdict? {
+fn Model.verdict(self, baseline: Baseline, kind: Kind) -> Verdict? {
   slow_above = max(
     baseline.pace + baseline.pace * F64(@rules.tolerance_percent) / 100.0,
     baseline.pace + baseline.pace * baseline.scatter,
   )
 
-  size = @on_trial.size
-  slow = @on_trial.count(report => report.pace() > slow_above)
+  on_trial = @kinds[kind].on_trial
+  size = on_trial.size
+  slow = on_trial.count(report => report.pace() > slow_above)
   decision: Decision = if chance_of_at_least(slow, size) <= @rules.slow_level {
     :suspend(@pause())
   } else if chance_of_at_least(size - slow, size) <= @rules.normal_level {
@@ -169,10 +179,11 @@ fn Model.verdict(self, baseline: Baseline) -> Verdict? {
     return none
   }
 
-  total = Report { work: @on_trial.sum(r => r.work), micros: @on_trial.sum(r => r.micros) }
+  total = sum_of(on_trial)
   Verdict {
     decision,
     evidence: Evidence {
+      kind,
       slow_reports: slow,
       normal_reports: size - slow,
       chance: chance_of_at_least(max(slow, size - slow), size),
@@ -198,6 +209,8 @@ type Step =
   | reports(Speed, Work, u8)
   | alternate(u8)
   | erratic(Speed, u8)
+  // The reports that follow name these kinds in turn.
+  | switch(Kind, Kind, Kind)
   | suspend
   | resume
   | relearn
@@ -205,7 +218,12 @@ type Step =
   // A new run, with the policy that this seed draws, or else the same one.
   | restart(u8?)
 
-type Pair { regulator: Regulator, model: Model, now: MonotonicTime }
+type Pair {
+  regulator: Regulator,
+  model: Model,
+  now: MonotonicTime,
+  next_kinds: [Kind; 3] = [0, 0, 0],
+}
 
 fn Pair.pass(edit self, micros: Int) {
   @now += micros * 1us
@@ -231,7 +249,9 @@ fn Pair.report(edit self, micros: Int, work: Work) {
   }
 
   @pass(micros)
-  expect @regulator.report(work, @now) == @model.report(work)
+  [kind, second, third] = @next_kinds
+  @next_kinds = [second, third, kind]
+  expect @regulator.report(work, @now, kind) == @model.report(work, kind)
   @expect_agreement()
 }
 
@@ -242,10 +262,15 @@ fn Pair.restart(edit self, rules: Policy) {
   }
 
   @model.restart(rules)
+  for kind in 1..4 { @model.kinds[kind].relearn() }
 }
 
 fn Pair.expect_agreement(self) {
-  expect @regulator.baseline() == @model.saved() and @regulator.next_pause == @model.pause()
+  for kind in 0..4 {
+    expect @regulator.baseline(kind) == @model.kinds[kind].saved()
+  }
+
+  expect @regulator.next_pause == @model.pause()
   expect @regulator.suspended_until().map(end => max((end - @now).micros(), 0)) == @model.must_wait
 }
 
@@ -259,6 +284,7 @@ fn Pair.run(edit self, step: Step) {
       var rng = random.new(seed)
       for _ in 0..40 { @report(speed.micros * rng.between(60, 140) / 100, 1) }
     }
+    :switch(first, second, third) => @next_kinds = [first, second, third]
     :suspend => {
       @regulator.suspend(@now)
       @model.must_wait = @model.must_wait else 0
@@ -266,7 +292,7 @@ fn Pair.run(edit self, step: Step) {
     :resume => @resume()
     :relearn => {
       @regulator.relearn()
-      @model.relearn()
+      for edit history in @model.kinds { history.relearn() }
     }
     :wait(micros) => @pass(micros)
     :restart(none) => @restart(@model.rules)
@@ -299,14 +325,15 @@ fn any_policy(edit rng: random.Rng) -> Policy {
 fn any_pair(edit rng: random.Rng) -> Pair {
   rules = any_policy(edit rng)
   now = MonotonicTime.distant_past()
+  var kinds = List.filled(4, History { baseline: none })
   if rng.below(3) == 0 {
-    model = Model { rules, baseline: none }
-    return Pair { regulator: Regulator.new(now, rules), model, now }
+    return Pair { regulator: Regulator.new(now, rules), model: Model { rules, kinds }, now }
   }
 
   baseline = Baseline { pace: 1000.0, scatter: [0.0, 0.3][rng.below(2)] }
   regulator = Regulator.with_baseline(now, baseline, rules)
-  Pair { regulator, model: Model { rules, baseline }, now }
+  kinds[0].baseline = baseline
+  Pair { regulator, model: Model { rules, kinds }, now }
 }
 
 test "the regulator agrees with a plain model" (steps: List<Step>, seed: Int) {
@@ -318,7 +345,12 @@ test "the regulator agrees with a plain model" (steps: List<Step>, seed: Int) {
 test "the regulator agrees with a plain model over a long run" {
   var rng = random.new(each(0..100)), pair = any_pair(edit rng)
   has_restarts = each(false, true)
+  kind_count = each(1, 2, 4)
   for _ in 0..60 {
+    if kind_count > 1 and rng.below(3) == 0 {
+      pair.run(:switch(rng.below(kind_count), rng.below(kind_count), rng.below(kind_count)))
+    }
+
     if has_restarts and rng.below(3) == 0 {
       pair.run(:restart(if rng.below(3) == 0 { u8(rng.below(256)) } else { none }))
     }

@@ -1,0 +1,111 @@
+// A task that does several kinds of work. Each report is of one unit, unless it says otherwise.
+import bytes
+import polite { Baseline, Decision, Kind, Policy, Regulator, Verdict }
+
+const start = MonotonicTime.distant_past()
+
+// Kind 0 is scanning, and kind 1 is merging.
+const scanning = Baseline { pace: 10_000.0, scatter: 0.0 }
+const merging = Baseline { pace: 20_000.0, scatter: 0.0 }
+
+// A regulated task that sits out each pause. Its verdicts are listed by the number of the report
+// that earned them, from 1.
+type Task {
+  regulator: Regulator,
+  now: MonotonicTime = start,
+  reports: Int = 0,
+  verdicts: List<(Int, Verdict)> = [],
+}
+
+fn new_task(rules: Policy = Policy {}) -> Task { Task { regulator: Regulator.new(start, rules) } }
+
+// Returns a task that knows the usual paces of scanning and merging.
+fn usual_task(rules: Policy = Policy {}) -> Task {
+  var task = new_task(rules)
+  task.alternate(62, 10ms, 20ms)
+  Task { ..task, reports: 0 }
+}
+
+fn Task.report(edit self, kind: Kind, time: Duration, work: Size = 1) {
+  @now += time
+  @reports += 1
+  verdict = @regulator.report(work, @now, kind) else return
+  @verdicts.push((@reports, verdict))
+  if verdict.decision is :suspend(pause) {
+    @now += pause
+    @regulator.resume(@now)
+  }
+}
+
+fn Task.repeat(edit self, count: Size, kind: Kind, time_each: Duration) {
+  for _ in 0..count { @report(kind, time_each) }
+}
+
+// Makes this many reports in all, beginning with a scan.
+fn Task.alternate(edit self, count: Size, scan: Duration, merge: Duration) {
+  for n in 0..count {
+    if n % 2 == 0 { @report(0, scan) } else { @report(1, merge) }
+  }
+}
+
+fn Task.decisions(self) -> List<(Int, Kind, Decision)> {
+  @verdicts.map(((number, verdict)) => (number, verdict.evidence.kind, verdict.decision))
+}
+
+fn Task.is_never_paused(self) -> Bool {
+  @verdicts.all(((_, verdict)) => verdict.decision is not :suspend(_))
+}
+
+fn Task.saved(self) -> List<Baseline?> { [0, 1, 2, 3].map(kind => @regulator.baseline(kind)) }
+
+fn rebuild(switches_after: Size, merge_kind: Kind) -> Task {
+  var task = new_task()
+  for _ in 0..30_000 / switches_after {
+    task.repeat(switches_after, 0, 10ms)
+    task.repeat(switches_after, merge_kind, 20ms)
+  }
+
+  task
+}
+
+test "a rebuild that names its kinds is never paused, however often it switches" {
+  task = rebuild(each(30_000, 500, 1), merge_kind: 1)
+  expect task.is_never_paused() and task.now - start == 900s
+  expect task.saved() == [scanning, merging, none, none]
+}
+
+test "a rebuild that names no kinds takes its merges for contention" {
+  expect rebuild(500, merge_kind: 0).now - start == 361_800s
+}
+
+test "the kinds are 0 to 3" {
+  expect [-1, 0, 1, 2, 3, 4].filter_map(number => Kind.of(number)) == [0, 1, 2, 3]
+}
+
+test "a normal verdict on one kind leaves another's reports on trial" {
+  var task = usual_task()
+  task.repeat(4, 1, 60ms)
+  task.repeat(3, 0, 10ms)
+  task.report(1, 60ms)
+  expect task.decisions() == [(7, 0, :normal), (8, 1, :suspend(1s))]
+  evidence = task.verdicts[1].1.evidence
+  expect evidence.slow_reports == 5 and evidence.normal_reports == 0
+  expect evidence.running_time == 300ms
+}
+
+test "a report with no work is merged into the next of its own kind" {
+  var task = usual_task()
+  for _ in 0..3 {
+    task.report(1, 15ms, work: 0)
+    task.report(0, 10ms)
+    task.report(1, 5ms)
+  }
+
+  expect task.decisions() == [(8, 0, :normal), (9, 1, :normal)]
+  expect task.verdicts.map(((_, verdict)) => verdict.evidence.running_time) == [30ms, 60ms]
+}
+
+// The estimate rounds each field up, so it's well over the true size of about 800 bytes.
+test "the record is under 1 KB" {
+  expect bytes.memory_size(usual_task().regulator) is some(size) and size <= 1024
+}
