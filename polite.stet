@@ -224,9 +224,14 @@ pub fn Regulator.report(edit self, work: Size, now: MonotonicTime, kind: Kind = 
 
   claim if succeeds { @stopwatch.latest == now and @stopwatch.counted == 0s }
 
-  // A report leaves the other kinds alone.
+  // A suspension discards the other kinds' reports on trial, and nothing else touches those kinds.
+  spec suspends = succeeds and result?.decision is some(:suspend(_))
   claim every other: Kind {
-    if other != kind { identical(@ledgers[other], before.ledgers[other]) }
+    if other != kind and suspends { @ledgers[other].is_without_trial(before.ledgers[other]) }
+  }
+
+  claim every other: Kind {
+    if other != kind and not suspends { identical(@ledgers[other], before.ledgers[other]) }
   }
 
   // Only a slow verdict suspends a task, and only a verdict changes its next pause.
@@ -388,6 +393,11 @@ pub fn Regulator.relearn(edit self) {
   for edit ledger in @ledgers { ledger.relearn() }
 }
 
+fn Ledger.discard_trial(edit self) {
+  @learner.discard()
+  @trial = Trial {}
+}
+
 fn Ledger.relearn(edit self) {
   @learner = Learner.new()
   @trial = Trial {}
@@ -410,6 +420,9 @@ fn Regulator.act_on(
           and known.paused >= limit {
         @ledgers[kind].relearn()
       }
+
+      // The other kinds' reports on trial met the same contention, which this pause answers.
+      for edit ledger in @ledgers { ledger.discard_trial() }
 
       :suspend(pause)
     }
@@ -451,6 +464,12 @@ internal spec fn Regulator.unjudged_time(self, kind: Kind) -> Duration {
 
 internal spec fn Regulator.has_nothing_unjudged(self, kind: Kind) -> Bool {
   @ledgers[kind].trial.tally.size() == 0 and @unjudged_time(kind) == 0s
+}
+
+// Whether it has lost the reports that awaited a verdict, and nothing else.
+spec fn Ledger.is_without_trial(self, before: Ledger) -> Bool {
+  @learner.is_without_trial(before.learner)
+    and identical(self, Ledger { ..before, learner: @learner, trial: Trial {} })
 }
 
 // Whether two regulators differ only in what their clocks read.

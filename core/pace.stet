@@ -156,6 +156,13 @@ pub fn Learner.reject(edit self, pause: Duration = 0s) {
   }
 }
 
+// Forgets the reports since the last verdict, and holds nothing against the pace.
+pub fn Learner.discard(edit self) {
+  claim @is_without_trial(old self)
+
+  if edit @stage is :tracking(tracking) { tracking = Tracking.new(tracking.accepted) }
+}
+
 fn Tracking.new(accepted: Baseline) -> Tracking {
   Tracking { accepted, proposed: Proposal { pace: accepted.pace, scatter: accepted.scatter } }
 }
@@ -231,6 +238,14 @@ pub spec fn Learner.is_back_at(self, baseline: Baseline) -> Bool {
     and tracking.accepted.is_paced_like(baseline)
     and identical(tracking.proposed, Proposal { pace: baseline.pace, scatter: baseline.scatter })
     and tracking.accepted.normal_in_a_row == 0
+}
+
+// Whether it's what `before` would be if no report had been put on trial since its last verdict.
+pub spec fn Learner.is_without_trial(self, before: Learner) -> Bool {
+  match before.baseline() {
+    some(known) => identical(self, Learner.starting_from(known))
+    none => identical(self, before)
+  }
 }
 
 // Whether every pace that it holds lies between these two, give or take rounding.

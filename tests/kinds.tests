@@ -82,6 +82,59 @@ test "the kinds are 0 to 3" {
   expect [-1, 0, 1, 2, 3, 4].filter_map(number => Kind.of(number)) == [0, 1, 2, 3]
 }
 
+test "crowded kinds share one doubling pause, and each is charged with those that it earned" {
+  var task = usual_task()
+  task.alternate(27, 30ms, 60ms)
+  expect task.decisions() == [(9, 0, :suspend(1s)), (18, 1, :suspend(2s)), (27, 0, :suspend(4s))]
+  expect task.saved().map(baseline => baseline?.paused) == [5s, 2s, none, none]
+}
+
+test "a suspension discards another kind's reports on trial, and holds nothing against it" {
+  var task = usual_task()
+  task.repeat(4, 1, 60ms)
+  task.repeat(5, 0, 30ms)
+  expect task.regulator.baseline(1) == Baseline { ..merging, normal_in_a_row: 9 }
+  task.repeat(5, 1, 60ms)
+  expect task.decisions() == [(9, 0, :suspend(1s)), (14, 1, :suspend(2s))]
+}
+
+test "the reports that a suspension discards aren't learned at a later normal verdict" {
+  var task = usual_task()
+  task.repeat(2, 1, each(60ms, 5ms))
+  task.repeat(5, 0, 30ms)
+  task.repeat(3, 1, 20ms)
+  expect task.decisions() == [(7, 0, :suspend(1s)), (10, 1, :normal)]
+  expect task.regulator.baseline(1) == merging
+}
+
+test "a suspension leaves another kind's first reports, and one that waits to be merged" {
+  var task = usual_task()
+  task.repeat(30, 2, 7ms)
+  task.report(1, 15ms, work: 0)
+  task.repeat(5, 0, 30ms)
+  task.report(2, 7ms)
+  expect task.regulator.baseline(2)?.pace == 7000.0
+
+  task.report(1, 5ms)
+  task.repeat(2, 1, 20ms)
+  expect task.decisions() == [(36, 0, :suspend(1s)), (40, 1, :normal)]
+  expect task.verdicts[1].1.evidence.running_time == 60ms
+}
+
+test "neither an inconclusive verdict nor a task's own stop discards a kind's reports" {
+  var task = usual_task()
+  task.repeat(4, 1, 60ms)
+  for n in 0..32 {
+    task.report(0, if n % 2 == 0 { 30ms } else { 10ms })
+  }
+
+  task.regulator.suspend(task.now)
+  task.now += 1h
+  task.regulator.resume(task.now)
+  task.report(1, 60ms)
+  expect task.decisions() == [(36, 0, :inconclusive), (37, 1, :suspend(1s))]
+}
+
 test "a normal verdict on one kind leaves another's reports on trial" {
   var task = usual_task()
   task.repeat(4, 1, 60ms)
@@ -103,6 +156,15 @@ test "a report with no work is merged into the next of its own kind" {
 
   expect task.decisions() == [(8, 0, :normal), (9, 1, :normal)]
   expect task.verdicts.map(((_, verdict)) => verdict.evidence.running_time) == [30ms, 60ms]
+}
+
+test "kinds that are each steady are never paused, however they're mixed" (
+  micros: [u16; 4],
+  stints: List<(Kind, u8)>,
+) {
+  var task = new_task(Policy { tolerance_percent: 1, slow_level: 0.499 })
+  for (kind, count) in stints { task.repeat(count, kind, Int(micros[kind]) * 1us) }
+  expect task.is_never_paused()
 }
 
 // The estimate rounds each field up, so it's well over the true size of about 800 bytes.

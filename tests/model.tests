@@ -118,8 +118,12 @@ fn Model.report(edit self, work: Int, kind: Kind) -> Verdict? {
   baseline = try @kinds[kind].file(Report { work, micros })
   verdict = try @verdict(baseline, kind)
   @decisions.push(verdict.decision)
-  if verdict.decision is :suspend(pause) { @must_wait = pause.micros() }
   @kinds[kind].close_trial(baseline, verdict, @rules)
+  if verdict.decision is :suspend(pause) {
+    @must_wait = pause.micros()
+    for edit history in @kinds { history.on_trial.clear() }
+  }
+
   verdict
 }
 
