@@ -30,6 +30,9 @@ const kind_count = 4
 // Each kind of work that a task does has its own pace, and its own sign test.
 pub type Kind = Int where 0 <= it < kind_count
 
+// A baseline for each kind, in order, or none for one whose pace has to be learned.
+pub type Baselines = [Baseline?; kind_count]
+
 pub type Decision =
   // The task is slow. Stop it for this long, and then call `resume`.
   | suspend(Duration)
@@ -107,12 +110,8 @@ pub type Regulator {
 
 // Starts to regulate a task that's running at `now`.
 pub fn Regulator.new(now: MonotonicTime, rules: Policy = Policy {}) -> Regulator {
-  claim result.next_pause == rules.min_pause and result.suspended_until() is none
-  claim identical(result.policy, rules) and result.latest() == now
-  claim every kind: Kind {
-    result.baseline(kind) is none and result.has_nothing_unjudged(kind)
-  }
-
+  claim result.is_starting(now, rules)
+  claim every kind: Kind { result.baseline(kind) is none }
   claim never allocates
 
   Regulator {
@@ -123,37 +122,55 @@ pub fn Regulator.new(now: MonotonicTime, rules: Policy = Policy {}) -> Regulator
   }
 }
 
-// Starts from the baseline of an earlier run. That protects the foreground from the first report,
-// and keeps a task that starts at a busy time from taking a crowded pace for its own. The counts
-// toward relearning go on from where that run left them.
+// Starts from the baselines of an earlier run, and learns the pace of any kind that has none. That
+// protects the foreground from the first report, and keeps a task that starts at a busy time from
+// taking a crowded pace for its own. The counts toward relearning go on from where that run left
+// them.
+pub fn Regulator.with_baselines(
+  now: MonotonicTime,
+  baselines: Baselines,
+  rules: Policy = Policy {},
+) -> Regulator fails InvalidBaseline {
+  claim succeeds == every kind: Kind { baselines[kind] is not some(saved) or is_restorable(saved) }
+  claim if succeeds { result.is_starting(now, rules) }
+  claim if succeeds {
+    every kind: Kind { identical(result.baseline(kind), baselines[kind]) }
+  }
+
+  var regulator = Regulator.new(now, rules)
+  for kind in 0..kind_count {
+    baseline = baselines[kind] else continue
+    if not baseline.is_valid() { fail InvalidBaseline {} }
+    regulator.ledgers[kind].learner = Learner.starting_from(baseline)
+  }
+
+  regulator
+}
+
+// Starts from a baseline for kind 0 alone, which is all that a task that names no kinds has.
 pub fn Regulator.with_baseline(
   now: MonotonicTime,
   baseline: Baseline,
   rules: Policy = Policy {},
 ) -> Regulator fails InvalidBaseline {
-  claim if succeeds {
-    result.next_pause == rules.min_pause
-      and result.suspended_until() is none
-      and result.latest() == now
-      and every kind: Kind { result.has_nothing_unjudged(kind) }
-  }
+  claim succeeds == is_restorable(baseline)
+  claim if succeeds { result.is_starting(now, rules) }
+  claim if succeeds { identical(result.baselines(), [baseline, none, none, none]) }
 
-  claim succeeds == (has_usable_pace(baseline) and has_possible_counts(baseline))
-  claim if succeeds {
-    identical(result.policy, rules) and identical(result.baseline(), baseline)
-  }
-
-  if not baseline.is_valid() { fail InvalidBaseline {} }
-
-  var regulator = Regulator.new(now, rules)
-  regulator.ledgers[0].learner = Learner.starting_from(baseline)
-  regulator
+  Regulator.with_baselines(now, [baseline, none, none, none], rules)
 }
 
 // Returns what to save for the next run: a kind's uncontended pace, and the counts toward
 // relearning it. It's none while the pace is being learned, and any that was saved before should
 // then be discarded.
 pub fn Regulator.baseline(self, kind: Kind = 0) -> Baseline? { @ledgers[kind].learner.baseline() }
+
+// Returns every kind's baseline, for `with_baselines`.
+pub fn Regulator.baselines(self) -> Baselines {
+  claim every kind: Kind { identical(result[kind], @baseline(kind)) }
+
+  [@baseline(0), @baseline(1), @baseline(2), @baseline(3)]
+}
 
 // Returns the earliest time at which the task may be resumed, or none if it's running.
 pub fn Regulator.suspended_until(self) -> MonotonicTime? { @stopwatch.stopped_until }
@@ -382,15 +399,23 @@ pub fn Regulator.resume(edit self, now: MonotonicTime) fails Refusal {
   @stopwatch.start()
 }
 
-// Forgets every kind's pace, and the reports that were compared with it. Call this when the task's
-// work comes to have a different cost. It doesn't end a pause, or change the next one.
-pub fn Regulator.relearn(edit self) {
+// Forgets a kind's pace, and the reports that were compared with it. With no kind named, it forgets
+// them all. Call this when work comes to have a different cost. It doesn't end a pause, or change
+// the next one.
+pub fn Regulator.relearn(edit self, kind: Kind? = none) {
   claim identical(@stopwatch, old @stopwatch)
-  claim every kind: Kind {
-    @baseline(kind) is none and @ledgers[kind].trial.tally.size() == 0
+  claim every other: Kind {
+    if kind is none or kind == other {
+      @baseline(other) is none and @ledgers[other].trial.tally.size() == 0
+    } else {
+      identical(@ledgers[other], (old self).ledgers[other])
+    }
   }
 
-  for edit ledger in @ledgers { ledger.relearn() }
+  match kind {
+    some(named) => @ledgers[named].relearn()
+    none => for edit ledger in @ledgers { ledger.relearn() }
+  }
 }
 
 fn Ledger.discard_trial(edit self) {
@@ -462,8 +487,16 @@ internal spec fn Regulator.unjudged_time(self, kind: Kind) -> Duration {
   @ledgers[kind].trial.running_time + @ledgers[kind].carried_time + @stopwatch.counted
 }
 
-internal spec fn Regulator.has_nothing_unjudged(self, kind: Kind) -> Bool {
-  @ledgers[kind].trial.tally.size() == 0 and @unjudged_time(kind) == 0s
+// Whether it's running at `now` under these rules, with the shortest pause next and nothing to
+// judge.
+spec fn Regulator.is_starting(self, now: MonotonicTime, rules: Policy) -> Bool {
+  identical(@policy, rules)
+    and @next_pause == rules.min_pause
+    and @suspended_until() is none
+    and @latest() == now
+    and every kind: Kind {
+      @ledgers[kind].trial.tally.size() == 0 and @unjudged_time(kind) == 0s
+    }
 }
 
 // Whether it has lost the reports that awaited a verdict, and nothing else.
@@ -496,6 +529,10 @@ internal spec fn Regulator.has_counts(
   @baseline(kind) is some(known)
     and known.paused == paused
     and known.normal_in_a_row == normal_in_a_row
+}
+
+spec fn is_restorable(baseline: Baseline) -> Bool {
+  has_usable_pace(baseline) and has_possible_counts(baseline)
 }
 
 internal spec fn has_usable_pace(baseline: Baseline) -> Bool {

@@ -1,6 +1,7 @@
 // A task that does several kinds of work. Each report is of one unit, unless it says otherwise.
-import bytes
-import polite { Baseline, Decision, Kind, Policy, Regulator, Verdict }
+import bytes { Bytes }
+import json { Json }
+import polite { Baseline, Baselines, Decision, InvalidBaseline, Kind, Policy, Regulator, Verdict }
 
 const start = MonotonicTime.distant_past()
 
@@ -19,11 +20,12 @@ type Task {
 
 fn new_task(rules: Policy = Policy {}) -> Task { Task { regulator: Regulator.new(start, rules) } }
 
-// Returns a task that knows the usual paces of scanning and merging.
+fn restored_task(saved: Baselines, rules: Policy = Policy {}) -> Task {
+  Task { regulator: Regulator.with_baselines(start, saved, rules) }
+}
+
 fn usual_task(rules: Policy = Policy {}) -> Task {
-  var task = new_task(rules)
-  task.alternate(62, 10ms, 20ms)
-  Task { ..task, reports: 0 }
+  restored_task([scanning, merging, none, none], rules)
 }
 
 fn Task.report(edit self, kind: Kind, time: Duration, work: Size = 1) {
@@ -56,7 +58,7 @@ fn Task.is_never_paused(self) -> Bool {
   @verdicts.all(((_, verdict)) => verdict.decision is not :suspend(_))
 }
 
-fn Task.saved(self) -> List<Baseline?> { [0, 1, 2, 3].map(kind => @regulator.baseline(kind)) }
+fn Task.saved(self) -> Baselines { @regulator.baselines() }
 
 fn rebuild(switches_after: Size, merge_kind: Kind) -> Task {
   var task = new_task()
@@ -156,6 +158,72 @@ test "a report with no work is merged into the next of its own kind" {
 
   expect task.decisions() == [(8, 0, :normal), (9, 1, :normal)]
   expect task.verdicts.map(((_, verdict)) => verdict.evidence.running_time) == [30ms, 60ms]
+}
+
+test "a stale pace is given up despite another kind's normal verdicts, and is learned next run" {
+  rules = Policy { relearn_after: 4s }
+  var first = usual_task(rules)
+  first.alternate(39, 30ms, 20ms)
+  expect first.decisions() == [
+    (6, 1, :normal),
+    (9, 0, :suspend(1s)),
+    (14, 1, :normal),
+    (19, 0, :suspend(1s)),
+    (24, 1, :normal),
+    (29, 0, :suspend(1s)),
+    (34, 1, :normal),
+    (39, 0, :suspend(1s)),
+  ]
+
+  expect first.saved() == [none, merging, none, none]
+
+  var second = restored_task(first.saved(), rules)
+  second.alternate(60, 30ms, 20ms)
+  expect second.decisions()[0] == (6, 1, :normal) and second.regulator.baseline(0) is none
+  second.report(0, 30ms)
+  expect second.regulator.baseline(0)?.pace == 30_000.0
+  second.alternate(1000, 30ms, 20ms)
+  expect second.is_never_paused()
+}
+
+test "a pace that's past the limit isn't given up for a pause that another kind earned" {
+  doubted = Baseline { ..merging, paused: 9h, normal_in_a_row: 3 }
+  var task = restored_task([scanning, doubted, none, none])
+  task.repeat(5, 0, 30ms)
+  expect task.decisions() == [(5, 0, :suspend(1s))] and task.regulator.baseline(1) == doubted
+}
+
+test "relearning one kind leaves the others' paces and reports, and relearning all leaves none" {
+  var task = usual_task()
+  task.alternate(8, 30ms, 60ms)
+  task.regulator.relearn(0)
+  expect task.saved() == [none, merging, none, none]
+  task.alternate(2, 30ms, 60ms)
+  expect task.decisions() == [(10, 1, :suspend(1s))]
+
+  task = restored_task([scanning, merging, scanning, merging])
+  task.regulator.relearn()
+  expect task.saved() == [none, none, none, none]
+}
+
+test "one invalid baseline refuses the start, whichever kind's it is" {
+  var saved: Baselines = [scanning, merging, none, none]
+  saved[each(0..4)] = each(Baseline { ..merging, pace: 0.0 }, Baseline { ..merging, paused: 1s })
+  expect restored_task(saved) fails InvalidBaseline {}
+}
+
+test "a baseline that's given or taken with no kind is kind 0's" {
+  expect Regulator.with_baseline(start, merging).baselines() == [merging, none, none, none]
+  expect usual_task().regulator.baseline() == scanning
+}
+
+data Stored { baselines: Baselines }
+Stored is Json, Bytes
+
+test "a caller can store all the baselines as JSON or bytes" {
+  stored = Stored { baselines: [none, merging, none, scanning] }
+  expect json.decode<Stored>(json.encode(stored)) == stored
+  expect bytes.try_decode<Stored>(bytes.encode(stored)) == stored
 }
 
 test "kinds that are each steady are never paused, however they're mixed" (

@@ -217,7 +217,7 @@ type Step =
   | switch(Kind, Kind, Kind)
   | suspend
   | resume
-  | relearn
+  | relearn(Kind?)
   | wait(u16)
   // A new run, with the policy that this seed draws, or else the same one.
   | restart(u8?)
@@ -260,13 +260,8 @@ fn Pair.report(edit self, micros: Int, work: Work) {
 }
 
 fn Pair.restart(edit self, rules: Policy) {
-  @regulator = match @regulator.baseline() {
-    some(saved) => Regulator.with_baseline(@now, saved, rules)
-    none => Regulator.new(@now, rules)
-  }
-
+  @regulator = Regulator.with_baselines(@now, @regulator.baselines(), rules)
   @model.restart(rules)
-  for kind in 1..4 { @model.kinds[kind].relearn() }
 }
 
 fn Pair.expect_agreement(self) {
@@ -294,9 +289,11 @@ fn Pair.run(edit self, step: Step) {
       @model.must_wait = @model.must_wait else 0
     }
     :resume => @resume()
-    :relearn => {
-      @regulator.relearn()
-      for edit history in @model.kinds { history.relearn() }
+    :relearn(named) => {
+      @regulator.relearn(named)
+      for kind in 0..4 {
+        if named is none or named == kind { @model.kinds[kind].relearn() }
+      }
     }
     :wait(micros) => @pass(micros)
     :restart(none) => @restart(@model.rules)
@@ -362,7 +359,7 @@ test "the regulator agrees with a plain model over a long run" {
     speed = Speed.all[rng.below(Speed.all.size)]
     count = u8(rng.below(40))
     pair.run(match rng.below(16) {
-      0 => :relearn
+      0 => :relearn(if kind_count > 1 and count % 2 == 0 { rng.below(kind_count) } else { none })
       1 | 2 => :suspend
       3 => :resume
       4 | 5 => :wait(u16(rng.below(5000)))
