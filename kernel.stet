@@ -4,9 +4,10 @@
 pub module
 
 import ./core/machine { Machine, checked_sum }
-import ./polite { Policy, Regulator, Verdict }
+import ./polite { Kind, Policy, Regulator, Verdict }
 
 pub type Job = machine.Job
+pub type Phase = machine.Phase
 pub type Jitter = machine.Jitter
 pub type TooLong = machine.TooLong
 
@@ -82,7 +83,7 @@ fn run_regulated(workload: Workload, rules: Policy, on_ruling: fn(Ruling)) -> Ti
     } else if turns.running != task {
       turns.waiting.push_back(task)
     } else {
-      verdict = turns.end_turn(task, now)
+      verdict = turns.end_turn(task, now, hardware.latest_kind(process))
       if verdict is some(reached) { on_ruling(Ruling { at: now, task, verdict: reached }) }
       if verdict?.decision is some(:suspend(pause)) {
         hardware.sleep(process, pause)
@@ -118,11 +119,11 @@ fn Turns.start_turn(edit self, now: Duration) -> Size? {
 }
 
 // Reports the unit that the running task has completed.
-fn Turns.end_turn(edit self, task: Size, now: Duration) -> Verdict? {
+fn Turns.end_turn(edit self, task: Size, now: Duration, kind: Kind) -> Verdict? {
   @running = none
   edit regulator = @regulators[task]
   {
-    verdict = regulator.report(1, clock(now))
+    verdict = regulator.report(1, clock(now), kind)
     regulator.suspend(clock(now))
     verdict
   } catch refusal {

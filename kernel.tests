@@ -167,6 +167,70 @@ test "a pause that outlasts the clock is refused" {
   }) fails TooLong {}
 }
 
+const scan = Phase { units: 500, disk: 10ms }
+const merge = Phase { units: 500, disk: 20ms, kind: 1 }
+const rebuild = Job { phases: [scan, merge], rounds: 10 }
+
+fn first_pause(rulings: [Ruling]) -> Duration? {
+  rulings.first_where(ruling => ruling.verdict.decision is :suspend(_))?.at
+}
+
+test "a rebuild that's alone is never paused for its slower phase" {
+  (outcome, rulings) = outcome_and_rulings(Workload { foreground: [], background: [rebuild] })
+  expect pauses(rulings).is_empty() and outcome.regulated.background == [150s]
+}
+
+test "a rebuild yields to a search" {
+  search = Job { units: 3000, disk: 10ms, starts: 20s }
+  (outcome, rulings) = outcome_and_rulings(Workload { foreground: [search], background: [rebuild] })
+  expect pauses(rulings).size == 5 and first_pause(rulings) == 20_210ms
+  expect outcome.foreground_time_saved() == 44_450ms
+}
+
+// It takes 31 reports to learn a pace, and 3 more for a verdict.
+test "the last unit of a phase is reported as its kind, unless it's the last of the job" {
+  phases: List<Phase> = [
+    Phase { ..scan, units: 34 },
+    Phase { ..merge, units: 34 },
+    Phase { units: 0 },
+  ]
+  rounds = each(1, 2)
+  (_, rulings) =
+    outcome_and_rulings(Workload { foreground: [], background: [Job { phases, rounds }] })
+  expect rulings.first_items(2).map(ruling => (ruling.at, ruling.verdict.evidence.kind))
+    == if rounds == 1 { [(340ms, 0)] } else { [(340ms, 0), (1020ms, 1)] }
+}
+
+test "a job with no phases, no rounds or only empty phases is like one with no units" {
+  job = each(
+    Job { phases: [] },
+    Job { ..rebuild, rounds: 0 },
+    Job { phases: [Phase { ..merge, units: 0 }], rounds: 1 << 56 },
+  )
+
+  (outcome, rulings) = outcome_and_rulings(Workload { foreground: [job], background: [job] })
+  expect outcome.regulated == timings_of(Job { units: 0 }, Job { units: 0 })
+  expect outcome.unregulated == outcome.regulated and rulings.is_empty()
+}
+
+test "splitting a job into phases and rounds changes nothing, even with jitter" {
+  whole = Job { units: 600, disk: 6ms, memory: 4ms, jitter_percent: 30 }
+  part = Phase { units: 100, disk: 6ms, memory: 4ms }
+  task = Job { ..whole, units: 100, phases: [Phase { ..merge, units: 0 }, part], rounds: 3 }
+  search = Job {
+    phases: [part, Phase { ..part, kind: 3 }],
+    rounds: 3,
+    jitter_percent: 30,
+    starts: 1s,
+  }
+
+  expect outcome_and_rulings(Workload { foreground: [search], background: [task] })
+    == outcome_and_rulings(Workload {
+      foreground: [Job { ..whole, starts: 1s }],
+      background: [whole],
+    })
+}
+
 // Generated jobs are small and start early, so that they overlap and the test stays quick.
 data SmallJob { units: u8, disk: u8, memory: u8, jitter: Jitter, starts: u16 }
 

@@ -1,20 +1,21 @@
 // Compares the kernel with a plain version that's written from README.md and NOTES.md. It has no
 // events and no heap: requests stand in real queues and count down. It does use the real regulator,
 // which tests/model.tests checks.
-import polite { Policy, Regulator }
+import polite { Kind, Policy, Regulator }
 import random
-import ../kernel { Job, Ruling, Timings, Workload }
+import ../kernel { Job, Phase, Ruling, Timings, Workload }
 
 type State = asleep | ready | using_disk | using_memory | finished
 
 type Runner {
   job: Job,
-  // The disk and memory times of the units that haven't been started.
-  units: Deque<(Duration, Duration)>,
+  // The disk time, memory time and kind of each unit that hasn't been started.
+  units: Deque<(Duration, Duration, Kind)>,
   state: State = :asleep,
   // What's left of its sleep or its request.
   time_left: Duration,
   memory_next: Duration = 0s,
+  kind: Kind = 0,
   elapsed: Duration = 0s,
   // The regulator is never told to suspend. Its clock just stands still between the task's turns.
   regulator: Regulator,
@@ -28,10 +29,14 @@ fn jittered(usual: Duration, percent: Int, edit rng: random.Rng) -> Duration {
 
 // All of a job's requests are drawn before it starts, so that scheduling can't affect them.
 fn new_runner(job: Job, take rng: random.Rng, rules: Policy) -> Runner {
-  var units = Deque<(Duration, Duration)>()
-  for _ in 0..job.units {
-    disk = jittered(job.disk, job.jitter_percent, edit rng)
-    units.push_back((disk, jittered(job.memory, job.jitter_percent, edit rng)))
+  var units = Deque<(Duration, Duration, Kind)>()
+  for _ in 0..job.rounds {
+    for phase in [Phase { units: job.units, disk: job.disk, memory: job.memory }] + job.phases {
+      for _ in 0..phase.units {
+        disk = jittered(phase.disk, job.jitter_percent, edit rng)
+        units.push_back((disk, jittered(phase.memory, job.jitter_percent, edit rng), phase.kind))
+      }
+    }
   }
 
   own_clock = MonotonicTime.distant_past()
@@ -69,8 +74,10 @@ fn Model.can_move(self, id: Int) -> Bool {
 fn Model.move(edit self, id: Int) {
   match @runners[id].state {
     :ready => {
-      (disk, memory) = @runners[id].units.pop_front() else panic("it's only ready if it has work")
+      (disk, memory, kind) =
+        @runners[id].units.pop_front() else panic("it's only ready if it has work")
       @runners[id].memory_next = memory
+      @runners[id].kind = kind
       @enter(id, :using_disk, disk)
       if disk > 0s { @disk.push(id) }
     }
@@ -112,7 +119,7 @@ fn Model.go_on(edit self, id: Int) {
 // Returns the pause, if the task is suspended.
 fn Model.report(edit self, id: Int) -> Duration? {
   edit runner = @runners[id]
-  verdict = try runner.regulator.report(1, runner.own_clock)
+  verdict = try runner.regulator.report(1, runner.own_clock, runner.kind)
   @rulings.push(Ruling { at: @now, task: id - @first_task, verdict })
   :suspend(pause) = verdict.decision else return none
   runner.own_clock += pause
@@ -244,4 +251,31 @@ test "the kernel agrees with a plain model when tasks are suspended" {
   }
 
   expect helped >= 20 and harmed >= 1 and pauses >= 100
+}
+
+// A third of the phases have no units, and some jobs have no phases or no rounds.
+fn any_phased_job(latest_start: Int, edit rng: random.Rng) -> Job {
+  own_units = [0, 0, 10][rng.below(3)]
+  job = any_job(own_units, latest_start, edit rng).job(1us)
+  phases = List.filled_by(rng.below(5), _ => Phase {
+    units: [0, 1, rng.below(60)][rng.below(3)],
+    disk: rng.below(5) * 1us,
+    memory: rng.below(5) * 1us,
+    kind: rng.below(4),
+  })
+
+  Job { ..job, phases, rounds: rng.below(8) }
+}
+
+test "the kernel agrees with a plain model when jobs have phases" {
+  var pauses = 0
+  for seed in 0..150 {
+    var rng = random.new(seed)
+    foreground = List.filled_by(rng.between(1, 3), _ => any_phased_job(255, edit rng))
+    background = List.filled_by(rng.between(1, 3), _ => any_phased_job(20, edit rng))
+    rules = Policy { min_pause: 20us, max_pause: 150us, relearn_after: 400us }
+    pauses += expect_agreement(Workload { foreground, background, seed }, rules).1
+  }
+
+  expect pauses >= 100
 }
