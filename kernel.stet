@@ -4,7 +4,7 @@
 pub module
 
 import ./core/machine { Machine, checked_sum }
-import ./polite { Kind, Policy, Regulator, Verdict }
+import ./polite { Baselines, InvalidBaseline, Kind, Policy, Regulator, Verdict }
 
 pub type Job = machine.Job
 pub type Phase = machine.Phase
@@ -28,7 +28,12 @@ pub data Timings {
   memory_busy: Duration,
 }
 
-pub data Outcome { regulated: Timings, unregulated: Timings }
+pub data Outcome {
+  regulated: Timings,
+  unregulated: Timings,
+  // What each background task would save at its end, in the workload's order.
+  baselines: List<Baselines> = [],
+}
 
 // How much less time the foreground jobs took in all, thanks to regulation. It's negative if
 // regulation pushed background work into a time that was busier still.
@@ -46,9 +51,40 @@ pub data Ruling { at: Duration, task: Size, verdict: Verdict }
 // Runs the workload twice, with and without a regulator for each background task, and passes each
 // verdict to `on_ruling` in order. Every job makes the same requests in both runs.
 pub fn simulate(workload: Workload, rules: Policy, on_ruling: fn(Ruling)) -> Outcome fails TooLong {
+  regulators = List.filled(workload.background.size, Regulator.new(clock(0s), rules))
+  run_both(workload, regulators, on_ruling)
+}
+
+// Like `simulate`, but the background tasks start from `saved`, in order, such as an earlier
+// outcome's `baselines`. Any tasks beyond the end of that list start with none. It's a call of its
+// own so that the callers of `simulate` have no InvalidBaseline to handle.
+pub fn simulate_with_baselines(
+  workload: Workload,
+  saved: [Baselines],
+  rules: Policy,
+  on_ruling: fn(Ruling),
+) -> Outcome fails TooLong | InvalidBaseline {
+  require saved.size <= workload.background.size
+
+  var regulators = List.filled(workload.background.size, Regulator.new(clock(0s), rules))
+  for task, baselines in saved {
+    regulators[task] = Regulator.with_baselines(clock(0s), baselines, rules)
+  }
+
+  run_both(workload, regulators, on_ruling)
+}
+
+fn run_both(
+  workload: Workload,
+  take regulators: List<Regulator>,
+  on_ruling: fn(Ruling),
+) -> Outcome {
+  var turns = Turns.new(regulators)
+  regulated = run_regulated(workload, edit turns, on_ruling)
   Outcome {
-    regulated: run_regulated(workload, rules, on_ruling),
+    regulated,
     unregulated: run_unregulated(workload),
+    baselines: turns.regulators.map(regulator => regulator.baselines()),
   }
 }
 
@@ -67,11 +103,10 @@ pub fn run_unregulated(workload: Workload) -> Timings fails TooLong {
   timings(hardware, elapsed[..workload.foreground.size], elapsed[workload.foreground.size..])
 }
 
-fn run_regulated(workload: Workload, rules: Policy, on_ruling: fn(Ruling)) -> Timings {
+fn run_regulated(workload: Workload, edit turns: Turns, on_ruling: fn(Ruling)) -> Timings {
   jobs = workload.foreground + workload.background
   first_task = workload.foreground.size
   var hardware = Machine.new(jobs, workload.seed), elapsed = List.filled(jobs.size, 0s)
-  var turns = Turns.new(workload.background.size, rules)
   while hardware.next_idle() is some(process) {
     now = hardware.now
     task = process - first_task
@@ -102,10 +137,12 @@ fn run_regulated(workload: Workload, rules: Policy, on_ruling: fn(Ruling)) -> Ti
 // others for foreground work. A task's regulator is suspended except during its turn.
 type Turns { regulators: List<Regulator>, waiting: Deque<Size>, running: Size? }
 
-fn Turns.new(tasks: Size, rules: Policy) -> Turns {
-  var regulator = Regulator.new(clock(0s), rules)
-  regulator.suspend(clock(0s)) catch refusal { panic("no time has passed, but {refusal}") }
-  Turns { regulators: List.filled(tasks, regulator), waiting: Deque(), running: none }
+fn Turns.new(take regulators: List<Regulator>) -> Turns {
+  for edit regulator in regulators {
+    regulator.suspend(clock(0s)) catch refusal { panic("no time has passed, but {refusal}") }
+  }
+
+  Turns { regulators, waiting: Deque(), running: none }
 }
 
 // Returns the task whose turn has just begun, if one has.

@@ -1,3 +1,5 @@
+import ./polite { Baseline }
+
 fn timings_of(foreground: Job, background: Job) -> Timings {
   run_unregulated(Workload { foreground: [foreground], background: [background] })
 }
@@ -171,6 +173,15 @@ const scan = Phase { units: 500, disk: 10ms }
 const merge = Phase { units: 500, disk: 20ms, kind: 1 }
 const rebuild = Job { phases: [scan, merge], rounds: 10 }
 
+const usual: Baselines = [
+  Baseline { pace: 10_000.0, scatter: 0.0 },
+  Baseline { pace: 20_000.0, scatter: 0.0 },
+  none,
+  none,
+]
+
+const unlearned: Baselines = [none, none, none, none]
+
 fn first_pause(rulings: [Ruling]) -> Duration? {
   rulings.first_where(ruling => ruling.verdict.decision is :suspend(_))?.at
 }
@@ -178,6 +189,7 @@ fn first_pause(rulings: [Ruling]) -> Duration? {
 test "a rebuild that's alone is never paused for its slower phase" {
   (outcome, rulings) = outcome_and_rulings(Workload { foreground: [], background: [rebuild] })
   expect pauses(rulings).is_empty() and outcome.regulated.background == [150s]
+  expect outcome.baselines == [usual]
 }
 
 test "a rebuild yields to a search" {
@@ -185,6 +197,46 @@ test "a rebuild yields to a search" {
   (outcome, rulings) = outcome_and_rulings(Workload { foreground: [search], background: [rebuild] })
   expect pauses(rulings).size == 5 and first_pause(rulings) == 20_210ms
   expect outcome.foreground_time_saved() == 44_450ms
+}
+
+fn crowded_rebuild() -> Workload {
+  Workload { foreground: [Job { units: 3000, disk: 10ms }], background: [rebuild] }
+}
+
+test "a rebuild only yields to a search that's there from the start if it has its baselines" {
+  (fresh, fresh_rulings) = outcome_and_rulings(crowded_rebuild())
+  expect pauses(fresh_rulings).is_empty() and fresh.foreground_time_saved() == 0s
+
+  (alone, _) = outcome_and_rulings(Workload { foreground: [], background: [rebuild] })
+  var rulings = List<Ruling>()
+  outcome = simulate_with_baselines(
+    crowded_rebuild(),
+    alone.baselines,
+    Policy {},
+    ruling => rulings.push(ruling),
+  )
+  expect pauses(rulings).size == 5 and first_pause(rulings) == 100ms
+  expect outcome.foreground_time_saved() == 44_730ms
+}
+
+test "an invalid baseline fails a simulation before any verdict, even if its task has no work" {
+  damaged: Baselines = [usual[0], usual[1], Baseline { pace: 0.0, scatter: 0.0 }, none]
+  workload = Workload { ..crowded_rebuild(), background: [rebuild, Job { units: 0 }] }
+  var saved = [usual, usual], verdicts = 0
+  saved[each(0, 1)] = damaged
+  expect simulate_with_baselines(workload, saved, Policy {}, _ => {
+    verdicts += 1
+  }) fails InvalidBaseline {}
+
+  expect verdicts == 0
+}
+
+test "each task ends with baselines of its own, which are those it was given if it had no work" {
+  idle = Job { units: 0 }
+  workload = Workload { foreground: [], background: [idle, rebuild, idle] }
+  given: Baselines = [none, none, usual[1], none]
+  outcome = simulate_with_baselines(workload, [given, given], Policy {}, _ => {})
+  expect outcome.baselines == [given, [usual[0], usual[1], usual[1], none], unlearned]
 }
 
 // It takes 31 reports to learn a pace, and 3 more for a verdict.
@@ -230,6 +282,13 @@ test "splitting a job into phases and rounds changes nothing, even with jitter" 
       background: [whole],
     })
 }
+
+// This compiles only while TooLong is all that `simulate` can fail with.
+fn time_saved(workload: Workload) -> Duration fails TooLong {
+  simulate(workload, Policy {}, _ => {}).foreground_time_saved()
+}
+
+expect time_saved(crowded_rebuild()) == 0s
 
 // Generated jobs are small and start early, so that they overlap and the test stays quick.
 data SmallJob { units: u8, disk: u8, memory: u8, jitter: Jitter, starts: u16 }

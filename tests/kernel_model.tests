@@ -1,7 +1,7 @@
 // Compares the kernel with a plain version that's written from README.md and NOTES.md. It has no
 // events and no heap: requests stand in real queues and count down. It does use the real regulator,
 // which tests/model.tests checks.
-import polite { Kind, Policy, Regulator }
+import polite { Baseline, Baselines, Kind, Policy, Regulator }
 import random
 import ../kernel { Job, Phase, Ruling, Timings, Workload }
 
@@ -28,7 +28,7 @@ fn jittered(usual: Duration, percent: Int, edit rng: random.Rng) -> Duration {
 }
 
 // All of a job's requests are drawn before it starts, so that scheduling can't affect them.
-fn new_runner(job: Job, take rng: random.Rng, rules: Policy) -> Runner {
+fn new_runner(job: Job, take rng: random.Rng, saved: Baselines, rules: Policy) -> Runner {
   var units = Deque<(Duration, Duration, Kind)>()
   for _ in 0..job.rounds {
     for phase in [Phase { units: job.units, disk: job.disk, memory: job.memory }] + job.phases {
@@ -44,7 +44,7 @@ fn new_runner(job: Job, take rng: random.Rng, rules: Policy) -> Runner {
     job,
     units,
     time_left: job.starts,
-    regulator: Regulator.new(own_clock, rules),
+    regulator: Regulator.with_baselines(own_clock, saved, rules),
     own_clock,
   }
 }
@@ -148,16 +148,23 @@ fn Model.run(edit self) {
 
 fn total(times: [Duration]) -> Duration { times.sum(time => time.micros()) * 1us }
 
-fn plain_run(workload: Workload, rules: Policy, is_regulated: Bool) -> (Timings, List<Ruling>) {
+fn plain_run(
+  workload: Workload,
+  baselines: [Baselines],
+  rules: Policy,
+  is_regulated: Bool,
+) -> (Timings, Model) {
   jobs = workload.foreground + workload.background
-  runners =
-    List.filled_by(jobs.size, id => new_runner(jobs[id], random.stream(workload.seed, id), rules))
+  first_task = workload.foreground.size
+  runners = List.filled_by(jobs.size, id => {
+    saved = baselines.get(id - first_task) else [none, none, none, none]
+    new_runner(jobs[id], random.stream(workload.seed, id), saved, rules)
+  })
 
   // If no work is lost, the devices are busy for as long as the jobs ask.
   disk_busy = total(runners.flat_map(runner => runner.units.map(unit => unit.0)))
   memory_busy = total(runners.flat_map(runner => runner.units.map(unit => unit.1)))
 
-  first_task = workload.foreground.size
   var model = Model { runners, first_task, is_regulated }
   model.run()
   elapsed = model.runners.map(runner => runner.elapsed)
@@ -169,17 +176,28 @@ fn plain_run(workload: Workload, rules: Policy, is_regulated: Bool) -> (Timings,
     memory_busy,
   }
 
-  (timings, model.rulings)
+  (timings, model)
 }
 
 // Returns the time saved, and the number of pauses.
-fn expect_agreement(workload: Workload, rules: Policy) -> (Duration, Int) {
+fn expect_agreement(
+  workload: Workload,
+  rules: Policy,
+  baselines: List<Baselines> = [],
+) -> (Duration, Int) {
   var rulings = List<Ruling>()
-  outcome = kernel.simulate(workload, rules, ruling => rulings.push(ruling))
-  (regulated, plain_rulings) = plain_run(workload, rules, true)
-  (unregulated, _) = plain_run(workload, rules, false)
+  outcome = if baselines.is_empty() {
+    kernel.simulate(workload, rules, ruling => rulings.push(ruling))
+  } else {
+    kernel.simulate_with_baselines(workload, baselines, rules, ruling => rulings.push(ruling))
+  }
+
+  (regulated, model) = plain_run(workload, baselines, rules, true)
+  (unregulated, _) = plain_run(workload, baselines, rules, false)
   saved = unregulated.foreground_total - regulated.foreground_total
-  expect outcome.regulated == regulated and rulings == plain_rulings
+  expect outcome.regulated == regulated and rulings == model.rulings
+  expect outcome.baselines
+    == model.runners[model.first_task..].map(runner => runner.regulator.baselines())
   expect outcome.unregulated == unregulated and kernel.run_unregulated(workload) == unregulated
   expect outcome.foreground_time_saved() == saved
   (saved, rulings.count(ruling => ruling.verdict.decision is :suspend(_)))
@@ -267,14 +285,28 @@ fn any_phased_job(latest_start: Int, edit rng: random.Rng) -> Job {
   Job { ..job, phases, rounds: rng.below(8) }
 }
 
-test "the kernel agrees with a plain model when jobs have phases" {
+fn any_baselines(edit rng: random.Rng) -> Baselines {
+  var baselines: Baselines = [none, none, none, none]
+  for edit baseline in baselines {
+    if rng.below(3) > 0 {
+      baseline = Baseline { pace: F64(rng.between(1, 8)), scatter: 0.0 }
+    }
+  }
+
+  baselines
+}
+
+test "the kernel agrees with a plain model when jobs have phases and baselines" {
+  has_baselines = each(false, true)
   var pauses = 0
   for seed in 0..150 {
     var rng = random.new(seed)
     foreground = List.filled_by(rng.between(1, 3), _ => any_phased_job(255, edit rng))
     background = List.filled_by(rng.between(1, 3), _ => any_phased_job(20, edit rng))
     rules = Policy { min_pause: 20us, max_pause: 150us, relearn_after: 400us }
-    pauses += expect_agreement(Workload { foreground, background, seed }, rules).1
+    given = if has_baselines { rng.between(1, background.size) } else { 0 }
+    baselines = List.filled_by(given, _ => any_baselines(edit rng))
+    pauses += expect_agreement(Workload { foreground, background, seed }, rules, baselines).1
   }
 
   expect pauses >= 100
