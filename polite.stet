@@ -323,33 +323,21 @@ pub fn Regulator.report(edit self, work: Size, now: MonotonicTime, kind: Kind = 
   if @suspended_until() is not none { fail :suspended }
 
   @stopwatch.advance(now)
-  edit ledger = @ledgers[kind]
-  ledger.carried_work += F64(work)
-  ledger.carried_time += @stopwatch.lap()
-  if ledger.carried_work == 0.0 or ledger.carried_time == 0s { return none }
+  running_time = @stopwatch.lap()
+  verdict = try @ledgers[kind].report(work, running_time, kind, @policy, @next_pause)
+  match verdict.decision {
+    :suspend(pause) => {
+      @next_pause = min(pause * 2, @policy.max_pause)
+      @stopwatch.stop(pause)
 
-  units = replace(edit ledger.carried_work, 0.0)
-  running_time = replace(edit ledger.carried_time, 0s)
-  sample = F64(running_time.micros()) / units
-  known = ledger.learner.baseline()
-  ledger.learner.observe(sample)
-  baseline = try known
-  slow_above = baseline.slow_above(@policy.tolerance_percent)
-
-  var trial = ledger.trial
-  trial.tally.add(sample > slow_above)
-  trial.work += units
-  trial.running_time += running_time
-  finding = trial.tally.finding(@policy.slow_level, @policy.normal_level) else {
-    ledger.trial = trial
-    return none
+      // The other kinds' reports on trial met the same contention, which this pause answers.
+      for edit ledger in @ledgers { ledger.discard_trial() }
+    }
+    :normal => @next_pause = @policy.min_pause
+    :inconclusive => {}
   }
 
-  ledger.trial = Trial {}
-  Verdict {
-    decision: @act_on(finding, kind, trial.running_time),
-    evidence: trial.evidence(kind, baseline.pace, slow_above),
-  }
+  verdict
 }
 
 // Says that the task has stopped for a reason of its own or the kernel's, such as having nothing to
@@ -418,6 +406,74 @@ pub fn Regulator.relearn(edit self, kind: Kind? = none) {
   }
 }
 
+// Judges a report of this kind, and learns from it. It can't see the clock, or any other kind.
+fn Ledger.report(
+  edit self,
+  work: Size,
+  time: Duration,
+  kind: Kind,
+  rules: Policy,
+  next_pause: Duration,
+) -> Verdict? {
+  proved require time >= 0s
+
+  @carried_work += F64(work)
+  @carried_time += time
+  if @carried_work == 0.0 or @carried_time == 0s { return none }
+
+  units = replace(edit @carried_work, 0.0)
+  running_time = replace(edit @carried_time, 0s)
+  sample = F64(running_time.micros()) / units
+  known = @learner.baseline()
+  @learner.observe(sample)
+  baseline = try known
+  slow_above = baseline.slow_above(rules.tolerance_percent)
+
+  var trial = @trial
+  trial.tally.add(sample > slow_above)
+  trial.work += units
+  trial.running_time += running_time
+  finding = trial.tally.finding(rules.slow_level, rules.normal_level) else {
+    @trial = trial
+    return none
+  }
+
+  @trial = Trial {}
+  Verdict {
+    decision: @act_on(finding, trial.running_time, rules, next_pause),
+    evidence: trial.evidence(kind, baseline.pace, slow_above),
+  }
+}
+
+fn Ledger.act_on(
+  edit self,
+  finding: sign_test.Finding,
+  running_time: Duration,
+  rules: Policy,
+  pause: Duration,
+) -> Decision {
+  match finding {
+    :slow => {
+      @learner.reject(pause)
+      if rules.relearn_after is some(limit)
+          and @learner.baseline() is some(known)
+          and known.paused >= limit {
+        @relearn()
+      }
+
+      :suspend(pause)
+    }
+    :normal => {
+      @learner.accept(policy.max_drift(rules, running_time))
+      :normal
+    }
+    :inconclusive => {
+      @learner.reject()
+      :inconclusive
+    }
+  }
+}
+
 fn Ledger.discard_trial(edit self) {
   @learner.discard()
   @trial = Trial {}
@@ -426,41 +482,6 @@ fn Ledger.discard_trial(edit self) {
 fn Ledger.relearn(edit self) {
   @learner = Learner.new()
   @trial = Trial {}
-}
-
-fn Regulator.act_on(
-  edit self,
-  finding: sign_test.Finding,
-  kind: Kind,
-  running_time: Duration,
-) -> Decision {
-  match finding {
-    :slow => {
-      pause = @next_pause
-      @next_pause = min(pause * 2, @policy.max_pause)
-      @stopwatch.stop(pause)
-      @ledgers[kind].learner.reject(pause)
-      if @policy.relearn_after is some(limit)
-          and @baseline(kind) is some(known)
-          and known.paused >= limit {
-        @ledgers[kind].relearn()
-      }
-
-      // The other kinds' reports on trial met the same contention, which this pause answers.
-      for edit ledger in @ledgers { ledger.discard_trial() }
-
-      :suspend(pause)
-    }
-    :normal => {
-      @next_pause = @policy.min_pause
-      @ledgers[kind].learner.accept(policy.max_drift(@policy, running_time))
-      :normal
-    }
-    :inconclusive => {
-      @ledgers[kind].learner.reject()
-      :inconclusive
-    }
-  }
 }
 
 fn Trial.evidence(self, kind: Kind, expected_pace: Pace, slow_above: Pace) -> Evidence {
