@@ -251,6 +251,11 @@ pub fn Regulator.report(edit self, work: Size, now: MonotonicTime, kind: Kind = 
     if other != kind and not suspends { identical(@ledgers[other], before.ledgers[other]) }
   }
 
+  // So no other kind's pace or counts ever change.
+  claim every other: Kind {
+    if other != kind { identical(@baseline(other), before.baseline(other)) }
+  }
+
   // Only a slow verdict suspends a task, and only a verdict changes its next pause.
   claim if succeeds {
     match result?.decision {
@@ -266,6 +271,18 @@ pub fn Regulator.report(edit self, work: Size, now: MonotonicTime, kind: Kind = 
   claim if succeeds and before.baseline(kind) is some(known) and result?.decision != :normal {
     (@baseline(kind) is some(kept) and kept.is_paced_like(known))
       or (@baseline(kind) is none and @suspended_until() is not none)
+  }
+
+  // The learned pace never leaves the range of this kind's reports.
+  claim every quickest: Pace {
+    every slowest: Pace {
+      if succeeds
+          and before.pace_of(work, now, kind) is some(sample)
+          and pace.is_in_range(sample, quickest, slowest)
+          and before.knows_only_paces(quickest, slowest, kind) {
+        @knows_only_paces(quickest, slowest, kind)
+      }
+    }
   }
 
   // Under a drift limit, it moves the pace no further than its running time allows.
@@ -331,7 +348,7 @@ pub fn Regulator.report(edit self, work: Size, now: MonotonicTime, kind: Kind = 
       @stopwatch.stop(pause)
 
       // The other kinds' reports on trial met the same contention, which this pause answers.
-      for edit ledger in @ledgers { ledger.discard_trial() }
+      discard_trials(edit @ledgers)
     }
     :normal => @next_pause = @policy.min_pause
     :inconclusive => {}
@@ -394,7 +411,11 @@ pub fn Regulator.relearn(edit self, kind: Kind? = none) {
   claim identical(@stopwatch, old @stopwatch)
   claim every other: Kind {
     if kind is none or kind == other {
-      @baseline(other) is none and @ledgers[other].trial.tally.size() == 0
+      identical(@ledgers[other], Ledger {
+        ..(old self).ledgers[other],
+        learner: Learner.new(),
+        trial: Trial {},
+      })
     } else {
       identical(@ledgers[other], (old self).ledgers[other])
     }
@@ -416,6 +437,28 @@ fn Ledger.report(
   next_pause: Duration,
 ) -> Verdict? {
   proved require time >= 0s
+  claim if result is some(verdict)
+      and rules.drift_limit is some(percent)
+      and (old self).learner.baseline() is some(known)
+      and @learner.baseline() is some(kept) {
+    pace.is_within_drift(
+      known.pace,
+      kept.pace,
+      F64(percent) / 100.0 * verdict.evidence.running_time.float_seconds(),
+    )
+  }
+
+  // The learned pace never leaves the range of this kind's reports.
+  spec units_in_all = old @carried_work + F64(work)
+  spec own_pace = F64((old @carried_time + time).micros()) / units_in_all
+  claim every quickest: Pace {
+    every slowest: Pace {
+      if pace.is_in_range(own_pace, quickest, slowest)
+          and (old self).learner.is_within(quickest, slowest) {
+        @learner.is_within(quickest, slowest)
+      }
+    }
+  }
 
   @carried_work += F64(work)
   @carried_time += time
@@ -474,9 +517,13 @@ fn Ledger.act_on(
   }
 }
 
-fn Ledger.discard_trial(edit self) {
-  @learner.discard()
-  @trial = Trial {}
+fn discard_trials(edit ledgers: [Ledger; kind_count]) {
+  claim every kind: Kind { ledgers[kind].is_without_trial((old ledgers)[kind]) }
+
+  for edit ledger in ledgers {
+    ledger.learner.discard()
+    ledger.trial = Trial {}
+  }
 }
 
 fn Ledger.relearn(edit self) {
@@ -502,10 +549,12 @@ fn Trial.evidence(self, kind: Kind, expected_pace: Pace, slow_above: Pace) -> Ev
 // The latest time that the regulator was given.
 internal spec fn Regulator.latest(self) -> MonotonicTime { @stopwatch.latest }
 
-// The running time up to `latest` that a verdict on this kind would use, if the next report gave
-// one.
+// The running time up to `latest` that no report has claimed for its kind.
+internal spec fn Regulator.unreported_time(self) -> Duration { @stopwatch.counted }
+
+// The running time of a kind's reports that no verdict has used.
 internal spec fn Regulator.unjudged_time(self, kind: Kind) -> Duration {
-  @ledgers[kind].trial.running_time + @ledgers[kind].carried_time + @stopwatch.counted
+  @ledgers[kind].trial.running_time + @ledgers[kind].carried_time
 }
 
 // Whether it's running at `now` under these rules, with the shortest pause next and nothing to
@@ -515,6 +564,7 @@ spec fn Regulator.is_starting(self, now: MonotonicTime, rules: Policy) -> Bool {
     and @next_pause == rules.min_pause
     and @suspended_until() is none
     and @latest() == now
+    and @unreported_time() == 0s
     and every kind: Kind {
       @ledgers[kind].trial.tally.size() == 0 and @unjudged_time(kind) == 0s
     }
@@ -533,11 +583,21 @@ internal spec fn Regulator.is_like(self, other: Regulator) -> Bool {
     and (@suspended_until() is none) == (other.suspended_until() is none)
 }
 
-// Whether two regulators differ only in their clocks and in the reports that await a verdict.
-internal spec fn Regulator.has_same_past(self, other: Regulator) -> Bool {
+// Whether two regulators differ only in what they hold about kinds other than this one.
+internal spec fn Regulator.agrees_on(self, kind: Kind, other: Regulator) -> Bool {
+  identical(self, Regulator { ..other, ledgers: @ledgers })
+    and identical(@ledgers[kind], other.ledgers[kind])
+}
+
+// Whether two regulators differ only in their clocks and in this kind's reports that await a
+// verdict.
+internal spec fn Regulator.has_same_past(self, other: Regulator, kind: Kind) -> Bool {
   identical(@policy, other.policy)
-    and identical(@baseline(), other.baseline())
+    and identical(@baseline(kind), other.baseline(kind))
     and @next_pause == other.next_pause
+    and every rest: Kind {
+      rest == kind or identical(@ledgers[rest], other.ledgers[rest])
+    }
 }
 
 // Whether it has a pace, and would save these counts with it.
@@ -578,10 +638,7 @@ internal spec fn Regulator.knows_only_paces(
 // Whether no slow report is on trial, and no work or time waits to be merged into the next report.
 internal spec fn Regulator.has_clean_slate(self, kind: Kind) -> Bool {
   ledger = @ledgers[kind]
-  ledger.trial.tally.slow == 0
-    and identical(ledger.carried_work, 0.0)
-    and ledger.carried_time == 0s
-    and @stopwatch.counted == 0s
+  ledger.trial.tally.slow == 0 and identical(ledger.carried_work, 0.0) and ledger.carried_time == 0s
 }
 
 spec fn counts_at_most_one_more(before: Tally, slow: Int, normal: Int) -> Bool {

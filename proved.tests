@@ -21,6 +21,23 @@ test "the law about suspensions covers a history with several" {
   expect suspensions_never_change_a_verdict(calibrated(), start, eventful_future()) succeeds
 }
 
+test "the laws cover histories that mix kinds" {
+  usual = Baseline { pace: 10_000.0, scatter: 0.0 }
+  regulator = Regulator.with_baselines(start, [usual, usual, none, none])
+  var future = eventful_future()
+  for n, edit shared in future { shared.stint.kind = n % 3 }
+  expect suspensions_never_change_a_verdict(regulator, start, future) succeeds
+
+  // Kind 1 is steady, while kind 0 slows down and gets the task suspended.
+  batches = List.filled_by(200, n => Batch {
+    work: 1,
+    running_time: if n % 2 == 0 and n > 100 { 30ms } else { 10ms },
+    kind: n % 2,
+  })
+
+  expect steady_task_is_never_suspended(start, Policy {}, batches, 1, 10_000.0, 10_000.0)
+}
+
 fn alternating(even_time: Duration, odd_time: Duration) -> List<Report> {
   List.filled_by(32, n => Report {
     work: 1,
@@ -32,5 +49,11 @@ test "the law about rejected reports covers slow tests and inconclusive ones" {
   odd_time = each(30ms, 10ms)
   first = alternating(20ms, odd_time)
   second = alternating(1h, odd_time)
-  expect rejected_reports_are_never_learned(calibrated(), first, second, eventful_future()) succeeds
+  expect rejected_reports_are_never_learned(
+    calibrated(),
+    0,
+    first,
+    second,
+    eventful_future(),
+  ) succeeds
 }

@@ -90,6 +90,9 @@ pub fn Learner.baseline(self) -> Baseline? {
 
 pub fn Learner.observe(edit self, sample: Pace) {
   claim if (old self).baseline() is not none { identical(@baseline(), (old self).baseline()) }
+  claim if (old self).baseline() is none and @baseline() is some(first) {
+    first.paused == 0s and first.normal_in_a_row == 9
+  }
 
   // The learned pace never leaves the range of the reports that it's learned from.
   claim every quickest: Pace {
@@ -200,6 +203,7 @@ fn Calibration.add(edit self, sample: F32) -> Baseline? {
   claim @size == before.size + (if result is none { 1 } else { 0 })
   claim every i in 0..=Int(before.size) { before.had_or_is(@sorted[i], sample) }
   claim if result is some(first) { @size == 30 and identical(first.pace, F64(@sorted[15])) }
+  claim if result is some(first) { first.paused == 0s and first.normal_in_a_row == 9 }
 
   var at = Int(@size)
   while at > 0 and @sorted[at - 1] > sample {
