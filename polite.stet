@@ -600,6 +600,35 @@ internal spec fn Regulator.has_same_past(self, other: Regulator, kind: Kind) -> 
     }
 }
 
+// Whether it's what `start` becomes when a test of this kind earns a pause, or with none, is
+// inconclusive. Nothing here depends on the test's reports.
+internal spec fn Regulator.follows_rejection(
+  self,
+  start: Regulator,
+  kind: Kind,
+  pause: Duration?,
+) -> Bool {
+  known = start.baseline(kind) else return false
+  doubted = Baseline { ..known, paused: known.paused + (pause else 0s), normal_in_a_row: 0 }
+  is_dropped =
+    pause is not none and start.policy.relearn_after is some(limit) and doubted.paused >= limit
+  learner = if is_dropped { Learner.new() } else { Learner.starting_from(doubted) }
+  identical(@policy, start.policy)
+    and identical(@ledgers[kind], Ledger { learner })
+    and @unreported_time() == 0s
+    and (@suspended_until() is none) == (pause is none)
+    and @next_pause
+      == (if pause is some(length) { min(length * 2, @policy.max_pause) } else { start.next_pause })
+    and every other: Kind {
+      other == kind
+        or if pause is none {
+          identical(@ledgers[other], start.ledgers[other])
+        } else {
+          @ledgers[other].is_without_trial(start.ledgers[other])
+        }
+    }
+}
+
 // Whether it has a pace, and would save these counts with it.
 internal spec fn Regulator.has_counts(
   self,

@@ -263,6 +263,14 @@ pub data NotRejectedAlike {}
 
 fn try_until_verdict(start: Regulator, kind: Kind, reports: [Report]) -> (Task, Decision) {
   proved require start.baseline(kind) is not none
+  claim if succeeds {
+    (task, decision) = result
+    task.now == task.regulator.latest() and match decision {
+      :suspend(pause) => task.regulator.follows_rejection(start, kind, pause)
+      :inconclusive => task.regulator.follows_rejection(start, kind, none)
+      :normal => true
+    }
+  }
 
   var regulator = copy start
   for Report { work, at } in reports {
