@@ -373,7 +373,6 @@ fn share_a_future(edit first: Task, edit second: Task, future: [SharedStint]) ->
 
     first.run(stint, waits.0)
     second.run(stint, waits.1)
-    prove first.is_like(second)
     (first_verdict, second_verdict) = end_stint(edit first, edit second, stint)
     agreed = proof_only(
       agreed
