@@ -31,5 +31,5 @@ None.
 - In the kernel, each resource serves requests in the order they arrive. Ties go to the foreground, and then to the job that's listed first.
 - The kernel reports each unit of a background task as its phase's kind, except the last of the whole job, after which there's nothing to suspend.
 - A phase with no units is skipped, and a job with no phases or no rounds has no work. If a job has units of its own as well as phases, those come first in each round, as kind 0.
-- A background task's baselines are checked before any verdict, even if it has no work.
+- A background task's baselines are checked before any verdict, even if it has no work. They're given by the task's position, and a task beyond the end of the list starts with none.
 - A simulation whose times pass a Duration's range, about 36,000 years, fails with `TooLong`.

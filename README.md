@@ -5,7 +5,7 @@ A regulator that keeps a background task, such as rebuilding a search index, out
 Add the package with `stet add DIR office/polite`, where DIR is this folder.
 
 ## Regulating a task
-A `Regulator` is a fixed record of about 260 bytes. It reads no clock and never sleeps, so you give it the time and do the waiting. Call `report` after each batch of work, ideally every 10 to 100 ms.
+A `Regulator` is a fixed record of about 800 bytes. It reads no clock and never sleeps, so you give it the time and do the waiting. Call `report` after each batch of work, ideally every 10 to 100 ms.
 
 ```stet
 import office/polite { Regulator }
@@ -27,11 +27,12 @@ fn rebuild_index(batches: Int, index_batch: fn(Int) -> Size) {
 
 | Call | What it does |
 |-|-|
-| `report(work, now)` | Returns a verdict once there's enough evidence: `:suspend(pause)`, `:normal` or `:inconclusive`. Its evidence has the counts of slow and normal reports, their p-value, and the expected and observed pace. |
+| `report(work, now)`, `report(work, now, kind)` | Returns a verdict once there's enough evidence: `:suspend(pause)`, `:normal` or `:inconclusive`. Its evidence has the kind of work that it's about, the counts of slow and normal reports, their p-value, and the expected and observed pace. |
 | `resume(now)` | Says that the task is running again. It's refused until the pause is over. |
 | `suspend(now)` | Says that the task has stopped for another reason, such as having nothing to do. |
 | `baseline()`, `Regulator.with_baseline` | Carry the learned pace, and the counts toward relearning it, over to a later run. |
-| `relearn()` | Says that the task has moved on to a different kind of work. |
+| `baselines()`, `Regulator.with_baselines` | The same, for every kind of work. |
+| `relearn(kind)`, `relearn()` | Says that one kind of work, or every kind, now has a different cost. |
 
 The first 31 reports teach it the task's pace, and it follows gradual changes after that. Each later report is slow or normal, and a sign test weighs the two counts until one is too far ahead to be chance. Pass a `Policy` to `Regulator.new` to change any of these:
 
@@ -86,6 +87,55 @@ Store all four of its fields. Besides `pace` and `scatter`, it has `paused`, the
 
 The new run begins unsuspended, at the minimum pause, with no reports awaiting a verdict. Its own policy decides: if the pauses are already at its limit, its next suspension gives up the pace, unless nine normal verdicts in a row come first.
 
+## Kinds of work
+If a task's units don't all cost the same, the costly ones are taken for contention. So name each report's kind, from 0 to 3. With none named it's kind 0, and any other number panics, so check one from outside with `Kind.of`. This task scans and merges, and saves and restores a baseline for each:
+
+```stet
+import io
+import json { Json }
+import office/polite { Baseline, Kind, Regulator }
+import tasks
+
+const scanning: Kind = 0
+const merging: Kind = 1
+
+// `baseline` keeps its name from the record above, so that one that's already stored is kind 0's.
+data Record { baseline: Baseline? = none, merge_baseline: Baseline? = none }
+Record is Json { is_saved = true }
+
+fn rebuild_index(file: Path, steps: [Kind], run_step: fn(Kind) -> Size) {
+  stored = if io.exists(file) { json.decode<Record>(io.read(file)) } else { Record {} }
+  var regulator = Regulator.with_baselines(
+    Clock.monotonic(),
+    [stored.baseline, stored.merge_baseline, none, none],
+  )
+
+  for kind in steps {
+    documents = run_step(kind)
+    verdict = regulator.report(documents, Clock.monotonic(), kind) else continue
+    if verdict.decision is :suspend(pause) {
+      Log.line("kind {verdict.evidence.kind} is slow, so pausing for {pause}")
+      if tasks.sleep(pause) != :woke { break }  // The task was canceled.
+      regulator.resume(Clock.monotonic())
+    }
+  }
+
+  // A none is written too, which discards that kind's old baseline.
+  io.save(file, json.encode(Record {
+    baseline: regulator.baseline(scanning),
+    merge_baseline: regulator.baseline(merging),
+  }))
+}
+```
+
+Each kind has its own first 31 reports, pace, scatter, sign test and counts toward relearning, and the rules above hold kind by kind, under the task's one policy. All the running time since the last report belongs to the kind that the next one names, so report before you switch. A run learns any kind that has no baseline, and is refused if any baseline is invalid. A new caller can store the whole of `baselines()`, which has one entry for each kind.
+
+The task has one next pause. A slow verdict on any kind doubles it, and a normal verdict on any kind returns it to the minimum. A pause counts only against the kind that earned it. It also discards the other kinds' counted reports that await a verdict, unlearned.
+
+Kinds have two limits of their own:
+- **A kind that's first met on a busy machine learns the crowded pace,** even while another kind is getting the task suspended. Start from baselines that were learned at a quiet time.
+- **An uncrowded kind mixed in with a crowded one keeps the pauses short,** since its normal verdicts return the next pause to the minimum. A task that alternates at every report, with only one of its two kinds crowded, is paused for just 1 s at a time.
+
 ## Measuring the time saved
 The module `kernel` simulates a disk and a memory bus. It runs your workload with and without regulation, gives you each verdict, and measures the difference to the foreground. A regulator can't see the foreground, so only the kernel gives this figure. There's one for a whole run, and it's negative if regulation did harm.
 
@@ -107,20 +157,39 @@ fn main() {
 }
 ```
 
+A job may also be a list of `phases`, which it runs in order for a number of `rounds`. A background task reports each unit as its phase's kind. An outcome has the `baselines` that each background task would save at its end, and `simulate_with_baselines` starts the tasks from such a list. It fails with `InvalidBaseline` before any verdict if one is invalid, and panics if the list has more entries than there are tasks.
+
+```stet
+import office/polite { Policy }
+import office/polite/kernel { Job, Phase, Workload }
+
+fn main() {
+  scan = Phase { units: 500, disk: 10ms, kind: 0 }
+  merge = Phase { units: 500, disk: 20ms, kind: 1 }
+  quiet = Workload { foreground: [], background: [Job { phases: [scan, merge], rounds: 10 }] }
+  last_night = kernel.simulate(quiet, Policy {}, _ => {})
+
+  busy = Workload { ..quiet, foreground: [Job { units: 3000, disk: 10ms }] }
+  tonight = kernel.simulate_with_baselines(busy, last_night.baselines, Policy {}, _ => {})
+  Console.print("saved {tonight.foreground_time_saved()}")  // saved 44.73s
+}
+```
+
 demo/main.stet is a fuller example, and bench/main.stet times the package. Build one as in `stet build demo/main.stet -o tmp/demo`. On one core, a report took about 30 ns, and a simulated week with 7,000 searches took about 5 s.
 
 ## What's proved
-These hold for any policy. The laws about several calls are in proved.stet.
+These hold for any policy, and for each kind of work however the kinds are mixed. The laws about several calls are in proved.stet.
 
 - **One slow report never suspends a task.** A suspension needs at least two slow reports, more slow than normal, and a p-value within the chosen level. No report is counted twice.
 - **Reports are judged by your policy and baseline.** Once the pace is known, each report with work and time counts as slow just if it's beyond both the tolerance and the task's scatter. A slow or normal verdict comes as soon as its level is met, with those counts as its evidence.
-- **Time spent suspended is never counted.** However long each suspension lasts, every later verdict, its evidence and the baseline are the same. A verdict's running time is exactly the time that the task ran since the last one, or less if the pace was still being learned for some of it.
+- **Time spent suspended is never counted.** However long each suspension lasts, every later verdict, its evidence and the baseline are the same. A verdict's running time is exactly the time that the task ran for that kind's reports since its last verdict, or less if the pace was still being learned for some of it, or if another kind's suspension came between.
 - **Pauses double exactly up to the ceiling.** The first is the minimum, a normal verdict returns to the minimum, and nothing else changes them. A task can't report or resume until its pause is over.
 - **The reports of a slow or inconclusive test are never learned.** Whatever they were, every later verdict and baseline is the same.
-- **Relearning comes just at its limit.** The regulator drops its pace just at a suspension that leaves the pauses at `relearn_after` or beyond. They're counted from the last nine normal verdicts in a row, or the last relearning.
+- **One kind's reports are never evidence about another, or learned into its pace.** A verdict, and what's learned from it, are the same whatever the regulator holds about the other kinds, given the same running time and next pause. A report leaves the other kinds just as they were, except that a suspension discards their reports that await a verdict, unlearned.
+- **Relearning comes just at its limit.** The regulator drops a kind's pace just at a suspension for that kind that leaves its pauses at `relearn_after` or beyond. They're counted from its last nine normal verdicts in a row, or its last relearning. No other kind's verdicts add to them or clear them.
 - **Restarts don't change either count.** However often a task is saved and restored as above, and whatever each run's policy, its pauses and its normal verdicts in a row are counted as in one long run. A saved record is never refused for its counts.
 - **Under a drift limit, no verdict moves a pace that's kept further than its running time allows,** up or down. The bound is worked out in floating point, so it's rounded as a pace is.
-- **A steady task is never suspended.** That's proved for a task that starts from `Regulator.new` and only calls `report`, each time with some work and some time. Its paces may differ by up to nine tenths of the tolerance, which is 18% by default, and at most a thousandfold.
+- **A steady task is never suspended.** That's proved for a task that starts from `Regulator.new` and only calls `report`, each time with some work and some time. Each kind's paces may differ by up to nine tenths of the tolerance, which is 18% by default, and at most a thousandfold. A kind that's this steady never earns a pause, whatever the others do.
 - A refused call changes nothing. The regulator never panics, and `new`, `report`, `suspend` and `resume` never allocate.
 - In the kernel, only the last step is proved: adding up the foreground jobs' times, and subtracting one total from the other.
 
@@ -128,7 +197,7 @@ The clock ends after 18,000 years, and a pause that would pass its end stops the
 
 ## What's only tested
 - **The p-values,** against exact binomial sums for every possible count. The proofs take them as given.
-- **What pace and scatter are learned,** including that they stay numbers that the next run accepts, and that a drift limit cuts a move to exactly its bound and leaves a smaller one alone. So are an evidence's `observed_pace`, and merging reports that have no work or no time. A plain model that learns for itself has to give the same verdicts and baselines, over generated calls, policies and restarts. How well the learning copes with noise and contention is tested on fixed seeds, including how much time a task loses when it's alone. That's typically under 1% with even noise, and under 10% with a long tail, but an unlucky first pace can cost all of `relearn_after`.
-- **The simulated kernel's times,** and so that no work is lost and that the time saved is the true difference. A plain model of its queues has to give the same timings and verdicts, over generated workloads. A script also checks every verdict of a simulated day.
+- **What pace and scatter are learned,** including that they stay numbers that the next run accepts, and that a drift limit cuts a move to exactly its bound and leaves a smaller one alone. So are an evidence's `observed_pace`, and merging reports that have no work or no time. A plain model that learns for itself has to give the same verdicts and baselines, over generated calls, kinds, policies and restarts. How well the learning copes with noise and contention is tested on fixed seeds, including how much time a task loses when it's alone. That's typically under 1% with even noise, and under 10% with a long tail, but an unlucky first pace can cost all of `relearn_after`.
+- **The simulated kernel's times,** and so that no work is lost and that the time saved is the true difference. A plain model of its queues has to give the same timings, verdicts and final baselines, over generated workloads, including ones with phases and starting baselines. A script also checks every verdict of a simulated day.
 
-A `Policy`'s and a `Job`'s ranges are checked at run time, and a value outside them panics where it's made.
+A `Policy`'s, a `Job`'s and a `Phase`'s ranges are checked at run time, and a value outside them panics where it's made.

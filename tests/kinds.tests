@@ -226,6 +226,19 @@ test "a caller can store all the baselines as JSON or bytes" {
   expect bytes.try_decode<Stored>(bytes.encode(stored)) == stored
 }
 
+test "a kind that's first met on a busy machine learns the crowded pace, whatever the others see" {
+  var task = restored_task([scanning, none, none, none])
+  task.alternate(62, 30ms, 60ms)
+  expect not task.is_never_paused() and task.regulator.baseline(1)?.pace == 60_000.0
+}
+
+test "an uncrowded kind that's mixed in with a crowded one keeps the pauses short" {
+  var task = usual_task()
+  task.alternate(1000, 30ms, 20ms)
+  pauses = task.decisions().filter(((_, _, decision)) => decision != :normal)
+  expect pauses.size == 100 and pauses.all(((_, _, decision)) => decision == :suspend(1s))
+}
+
 test "kinds that are each steady are never paused, however they're mixed" (
   micros: [u16; 4],
   stints: List<(Kind, u8)>,
