@@ -1,7 +1,7 @@
 # Notes
 
 ## Open questions
-None.
+- Should one slow report that outlasts the test time limit by itself suspend a task? Read literally, the limit's ticket says so, since one slow report is more than no normal ones. SPEC.md and rule 1 say never, so that test goes on, and the limit needs a second slow report.
 
 ## Rules that must always hold
 1. A task is never suspended on the strength of one slow report.
@@ -17,11 +17,14 @@ None.
 11. One kind's reports are never evidence about another kind, and are never learned into its pace.
 12. One kind's good verdicts never keep another's stale pace from being given up.
 13. A task that's left alone, with each kind at its own steady pace, is never suspended, however it mixes them.
+14. A test time limit never causes a pause until a test has run for that long, with more slow reports than normal ones.
+15. A pause that the limit causes is like any other: it doubles, it counts toward relearning, and its reports are never learned.
 
 ## Other rules
 - All the running time since the task's last report belongs to the kind that the next report names. A report with no work, or no running time, is merged into the next of its own kind, even across a suspension or relearning.
 - A suspension that the regulator orders discards the other kinds' counted reports that await a verdict, unlearned, and leaves the rest of theirs alone. No other verdict touches them, and nor does a task's own stop.
 - A pause counts only against the kind that earned it, and only that kind's normal verdicts clear the count.
+- Under a test time limit, any counted report, slow or normal, ends its kind's test as slow if it leaves it at or beyond the limit, with at least two slow reports and more slow than normal. That goes for the 32nd too. The time is what the evidence would show, so a report that waits to be merged ends nothing.
 - A test that's undecided after 32 reports is inconclusive. The task runs on, and its next pause stays as it was.
 - Only tests that end as normal are learned from, and one report moves the pace by at most 1/256, and never past itself. After a slow or inconclusive verdict on a kind, its next 8 normal ones aren't learned from, even across a restart.
 - A drift limit is applied to each verdict by itself. Neither the part of a move that was cut nor an allowance that wasn't used is carried forward.
