@@ -2,6 +2,7 @@
 import bytes { Bytes }
 import json { Json }
 import polite { Baseline, Baselines, Decision, InvalidBaseline, Kind, Policy, Regulator, Verdict }
+import sim
 
 const start = MonotonicTime.distant_past()
 
@@ -248,7 +249,8 @@ test "kinds that are each steady are never paused, however they're mixed" (
   expect task.is_never_paused()
 }
 
-// The estimate rounds each field up, so it's well over the true size of about 800 bytes.
+// A Box asks the heap for the record's true size, which `bytes.memory_size` only estimates.
 test "the record is under 1 KB" {
-  expect bytes.memory_size(usual_task().regulator) is some(size) and size <= 1024
+  regulator = usual_task().regulator
+  expect 0 < sim.bytes_allocated(() => { _ = Box.of(regulator) }) < 1000
 }
