@@ -476,7 +476,8 @@ fn Ledger.report(
   trial.tally.add(sample > slow_above)
   trial.work += units
   trial.running_time += running_time
-  finding = trial.tally.finding(rules.slow_level, rules.normal_level) else {
+  is_overdue = rules.test_time_limit is some(limit) and trial.running_time >= limit
+  finding = trial.tally.finding(rules.slow_level, rules.normal_level, is_overdue) else {
     @trial = trial
     return none
   }

@@ -58,7 +58,8 @@ test "five slow reports suspend a task, and are its evidence" {
 }
 
 test "one slow report suspends nothing, however slow it is and whenever it comes" {
-  var task = new_task(Policy { slow_level: each(0.05, 0.499) })
+  limits: [Duration?; 3] = [none, 1us, 5s]
+  var task = new_task(Policy { slow_level: each(0.05, 0.499), test_time_limit: each(limits) })
   position = each(0..40)
   for index in 0..80 {
     _ = task.work_for(if index == position { 1000h } else { 10ms })
@@ -90,6 +91,7 @@ test "the default policy is the one in README.md" {
     normal_level: 0.2,
     relearn_after: 8h,
     drift_limit: none,
+    test_time_limit: none,
   }
 }
 

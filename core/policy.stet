@@ -25,7 +25,13 @@ pub data Policy {
   // evidence. With 0 the pace holds still, and with none there's no limit. It doesn't apply to the
   // first pace, to relearning or to the scatter.
   drift_limit: PercentPerSecond? = none,
-} where 0s < min_pause <= max_pause and (relearn_after is not some(limit) or limit > 0s)
+  // Once a test has this much running time, it suspends the task whatever `slow_level` is, if at
+  // least two of its reports are slow and more are slow than normal. With none there's no limit.
+  test_time_limit: Duration? = none,
+}
+  where 0s < min_pause <= max_pause
+    and (relearn_after is not some(limit) or limit > 0s)
+    and (test_time_limit is not some(time_limit) or time_limit > 0s)
 
 // Returns the fraction of itself that the pace may move by in this much running time, or none if
 // there's no limit.
