@@ -186,6 +186,21 @@ fn first_pause(rulings: [Ruling]) -> Duration? {
   rulings.first_where(ruling => ruling.verdict.decision is :suspend(_))?.at
 }
 
+test "an indexer with long units yields sooner under a test time limit" {
+  workload = Workload {
+    foreground: [Job { units: 60, disk: 2s, starts: 100s }],
+    background: [Job { units: 300, disk: 2s }],
+  }
+
+  (outcome, rulings) = outcome_and_rulings(workload)
+  expect pauses(rulings).size == 6 and first_pause(rulings) == 128s
+  expect outcome.regulated.foreground == [184s] and outcome.foreground_time_saved() == 54s
+
+  (limited, limited_rulings) = outcome_and_rulings(workload, Policy { test_time_limit: 5s })
+  expect pauses(limited_rulings).size == 7 and first_pause(limited_rulings) == 108s
+  expect limited.regulated.foreground == [148s] and limited.foreground_time_saved() == 90s
+}
+
 test "a rebuild that's alone is never paused for its slower phase" {
   (outcome, rulings) = outcome_and_rulings(Workload { foreground: [], background: [rebuild] })
   expect pauses(rulings).is_empty() and outcome.regulated.background == [150s]

@@ -298,12 +298,13 @@ fn any_baselines(edit rng: random.Rng) -> Baselines {
 
 test "the kernel agrees with a plain model when jobs have phases and baselines" {
   has_baselines = each(false, true)
+  test_time_limit: Duration? = if each(false, true) { 15us } else { none }
   var pauses = 0
   for seed in 0..150 {
     var rng = random.new(seed)
     foreground = List.filled_by(rng.between(1, 3), _ => any_phased_job(255, edit rng))
     background = List.filled_by(rng.between(1, 3), _ => any_phased_job(20, edit rng))
-    rules = Policy { min_pause: 20us, max_pause: 150us, relearn_after: 400us }
+    rules = Policy { min_pause: 20us, max_pause: 150us, relearn_after: 400us, test_time_limit }
     given = if has_baselines { rng.between(1, background.size) } else { 0 }
     baselines = List.filled_by(given, _ => any_baselines(edit rng))
     pauses += expect_agreement(Workload { foreground, background, seed }, rules, baselines).1

@@ -173,7 +173,10 @@ fn Model.verdict(self, baseline: Baseline, kind: Kind) -> Verdict? {
   on_trial = @kinds[kind].on_trial
   size = on_trial.size
   slow = on_trial.count(report => report.pace() > slow_above)
-  decision: Decision = if chance_of_at_least(slow, size) <= @rules.slow_level {
+  total = sum_of(on_trial)
+  is_at_limit = @rules.test_time_limit is some(limit) and total.micros >= limit.micros()
+  is_cut_short = is_at_limit and slow > size - slow and slow != 1
+  decision: Decision = if is_cut_short or chance_of_at_least(slow, size) <= @rules.slow_level {
     :suspend(@pause())
   } else if chance_of_at_least(size - slow, size) <= @rules.normal_level {
     :normal
@@ -183,7 +186,6 @@ fn Model.verdict(self, baseline: Baseline, kind: Kind) -> Verdict? {
     return none
   }
 
-  total = sum_of(on_trial)
   Verdict {
     decision,
     evidence: Evidence {
@@ -307,7 +309,7 @@ fn Pair.run(edit self, step: Step) {
 }
 
 // Each setting is on both sides of its default. Some levels are exactly a p-value, and the pauses
-// can add up to exactly 9 ms.
+// or a test's reports can add up to exactly 9 ms.
 fn any_policy(edit rng: random.Rng) -> Policy {
   levels = [0.05, 0.2, 0.3, 0.499, 0.25, 0.03125, 0.001, 1e-9]
   limits: [Duration?; 4] = [none, 1us, 9ms, 250ms]
@@ -320,6 +322,7 @@ fn any_policy(edit rng: random.Rng) -> Policy {
     normal_level: levels[rng.below(levels.size)],
     relearn_after: limits[rng.below(limits.size)],
     drift_limit: drift_limits[rng.below(drift_limits.size)],
+    test_time_limit: if rng.below(2) == 0 { [1us, 9ms, 60ms, 2s][rng.below(4)] } else { none },
   }
 }
 
@@ -372,7 +375,9 @@ test "the regulator agrees with a plain model over a long run" {
 
 test "a steady task is never suspended, whatever its pace" (work: Size, micros: u32, batch: u8) {
   var now = MonotonicTime.distant_past()
-  var regulator = Regulator.new(now, Policy { tolerance_percent: 1, slow_level: 0.499 })
+  test_time_limit: Duration? = if each(false, true) { 1us } else { none }
+  var regulator =
+    Regulator.new(now, Policy { tolerance_percent: 1, slow_level: 0.499, test_time_limit })
   for n in 0..200 {
     now += Int(micros) * 1us
     _ = regulator.report(if n % (Int(batch) % 4 + 1) == 0 { work } else { 0 }, now)
