@@ -213,18 +213,22 @@ pub fn Regulator.report(edit self, work: Size, now: MonotonicTime, kind: Kind = 
     }
   }
 
-  // A verdict comes when the caller's levels justify it, and no later.
+  // A verdict comes when the caller's levels or time limit justify it, and no later. A report that
+  // isn't counted ends nothing.
+  spec time = before.time_of(now, kind)
+  spec is_cut_short =
+    tally.slow >= 2 and has_reached_limit(trial_before.running_time + time, before.policy)
   claim if succeeds and result is some(verdict) { verdict.is_justified(@policy) }
+  claim if succeeds and tally == trial_before.tally { result is none }
   claim if succeeds and tally != trial_before.tally {
     (result?.decision is some(:suspend(_)))
-        == (tally.slow > tally.normal and tally.chance() <= @policy.slow_level)
+        == (tally.slow > tally.normal and (tally.chance() <= @policy.slow_level or is_cut_short))
       and (result?.decision == :normal)
         == (tally.normal > tally.slow and tally.chance() <= @policy.normal_level)
   }
 
   // The only time that's added to the evidence is that since the last report, less any that was
   // spent suspended, and that of this kind's reports that were merged into this one.
-  spec time = before.time_of(now, kind)
   claim if succeeds and result is some(verdict) {
     verdict.evidence.running_time == trial_before.running_time + time
       and @ledgers[kind].carried_time == 0s
@@ -590,6 +594,14 @@ internal spec fn Regulator.agrees_on(self, kind: Kind, other: Regulator) -> Bool
     and identical(@ledgers[kind], other.ledgers[kind])
 }
 
+// Whether it's what `limited` would be with no test time limit.
+internal spec fn Regulator.is_without_limit(self, limited: Regulator) -> Bool {
+  identical(self, Regulator {
+    ..limited,
+    policy: Policy { ..limited.policy, test_time_limit: none },
+  })
+}
+
 // Whether two regulators differ only in their clocks and in this kind's reports that await a
 // verdict.
 internal spec fn Regulator.has_same_past(self, other: Regulator, kind: Kind) -> Bool {
@@ -714,11 +726,16 @@ spec fn Evidence.describes(self, tally: Tally, judge: Regulator, kind: Kind) -> 
     and identical(@slow_above, slowest_normal_pace(baseline, judge.policy))
 }
 
+spec fn has_reached_limit(running_time: Duration, rules: Policy) -> Bool {
+  rules.test_time_limit is some(limit) and running_time >= limit
+}
+
 spec fn Verdict.is_justified(self, rules: Policy) -> Bool {
-  Evidence { slow_reports, normal_reports, chance, .. } = @evidence
+  Evidence { slow_reports, normal_reports, chance, running_time, .. } = @evidence
   match @decision {
-    :suspend(_) =>
-      slow_reports >= 2 and slow_reports > normal_reports and chance <= rules.slow_level
+    :suspend(_) => slow_reports >= 2
+      and slow_reports > normal_reports
+      and (chance <= rules.slow_level or has_reached_limit(running_time, rules))
     :normal => normal_reports > slow_reports and chance <= rules.normal_level
     :inconclusive => slow_reports + normal_reports == 32
   }

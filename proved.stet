@@ -40,6 +40,28 @@ pub fn other_kinds_are_ignored(
   proof_only(identical(first_verdict, second_verdict) and first.agrees_on(kind, second))
 }
 
+// A test time limit changes a report's verdict in only one way. Where there would have been none,
+// or an inconclusive one, it can suspend a task whose test has run for that long, with at least two
+// slow reports and more slow than normal.
+pub fn time_limit_only_brings_on_pauses(
+  edit limited: Regulator,
+  edit unlimited: Regulator,
+  report: Report,
+  kind: Kind,
+) -> ProofOnly<Bool> {
+  proved require unlimited.is_without_limit(limited)
+  claim if succeeds { result }
+
+  verdict = limited.report(report.work, report.at, kind)
+  usual_verdict = unlimited.report(report.work, report.at, kind)
+  is_brought_on = usual_verdict?.decision is (none | some(:inconclusive))
+    and verdict is some(Verdict { decision: :suspend(_), evidence })
+    and limited.policy.test_time_limit is some(limit)
+    and evidence.running_time >= limit
+    and evidence.slow_reports > max(evidence.normal_reports, 1)
+  proof_only(identical(verdict, usual_verdict) or is_brought_on)
+}
+
 // However long a task was suspended, its next report gets the same verdict and the same evidence.
 pub fn length_of_suspension_is_ignored(
   suspended: Regulator,

@@ -21,6 +21,17 @@ test "the law about suspensions covers a history with several" {
   expect suspensions_never_change_a_verdict(calibrated(), start, eventful_future()) succeeds
 }
 
+test "the laws cover pauses that a test time limit causes" {
+  usual = Baseline { pace: 10_000.0, scatter: 0.0 }
+  regulator = Regulator.with_baseline(start, usual, Policy { test_time_limit: 50ms })
+  expect suspensions_never_change_a_verdict(regulator, start, eventful_future()) succeeds
+
+  // Neither has the five reports that a pause would need with no limit.
+  first = alternating(20ms, 20ms)[..3]
+  second = alternating(1h, 1h)[..2]
+  expect rejected_reports_are_never_learned(regulator, 0, first, second, eventful_future()) succeeds
+}
+
 test "the laws cover histories that mix kinds" {
   usual = Baseline { pace: 10_000.0, scatter: 0.0 }
   regulator = Regulator.with_baselines(start, [usual, usual, none, none])

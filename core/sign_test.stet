@@ -35,7 +35,8 @@ pub fn Tally.finding(
   normal_level: Significance,
   is_overdue: Bool = false,
 ) -> Finding? {
-  claim if result == :slow { @slow >= 2 and @slow > @normal and @chance() <= slow_level }
+  claim (result == :slow)
+    == (@slow >= 2 and @slow > @normal and (@chance() <= slow_level or is_overdue))
   claim if result == :normal { @normal > @slow and @chance() <= normal_level }
   claim if result == :inconclusive { @size() == max_reports }
   claim if result is none { @size() < max_reports }
