@@ -43,6 +43,7 @@ The first 31 reports teach it the task's pace, and it follows gradual changes af
 | `slow_level`, `normal_level` | 0.05, 0.2 | The test's significance levels, for each look at the counts. A test that begins with five slow reports suspends a task, and one that begins with three normal ones clears it. |
 | `relearn_after` | 8h | How much pausing, without nine normal verdicts in a row, means that the task itself has become slower, or `none` |
 | `drift_limit` | `none` | How fast the learned pace may move, in whole percent for each second of running time. With 0 it holds still. |
+| `test_time_limit` | `none` | The running time after which a test settles for more slow reports than normal ones, whatever `slow_level` is. It must be above 0. |
 
 Reports can't tell it everything:
 - **Contention under the tolerance goes unseen,** however much the foreground suffers. A search with 1 ms requests takes 11 times as long beside an indexer with 10 ms ones, but only slows the indexer by 10%. A lower `tolerance_percent` helps a task that's steady enough.
@@ -57,6 +58,15 @@ By default the learned pace follows a change within seconds. Set a drift limit, 
 At the default tolerance, a steady task then withstands a quick spell of **about 18 seconds divided by the limit,** however quick it is: 18 s with a limit of 1, and 9 s with 2. A longer spell can still cost all of `relearn_after`. With 0 it withstands any.
 
 The price is that a crowded start is slower to correct. With a limit of 1, a task with 10 ms units that starts at half speed needs 48 s of quiet before it yields, and not 2 s. On a busy machine it may never be corrected, and with 0 it never is, so start from a baseline that was learned at a quiet time.
+
+## Yielding sooner
+By default a pause takes at least five slow reports, so a task with long units fights the foreground for a long time whenever it wakes. Report more often if you can. If you can't, and you'd accept thinner evidence for a quicker answer, set a limit, as in `Policy { test_time_limit: 5s }`.
+
+A counted report then suspends the task if it leaves its kind's test with at least that much running time, and with more slow reports than normal ones. **It still takes two slow reports,** however long the first one was. The evidence has the true p-value for its counts, which may be as high as 0.5, and the pause is like any other. The limit never brings on a normal or inconclusive verdict, never delays a verdict, and doesn't apply while a kind's first 31 reports teach it its pace.
+
+In the kernel, a two-minute search takes 184 s beside an indexer whose units take 2 s, and 148 s if the indexer has a limit of 5 s.
+
+The price is that **an erratic task is paused more often when it's alone.** One whose units take anywhere from 1 to 3 s typically loses about 3% of its time with a limit of 5 s, under 0.2% with 20 s, and next to nothing with none. Noise with a long tail costs more. Those pauses also count toward relearning and hold up learning, so an unlucky first pace is likelier to cost all of `relearn_after`. Choose the longest limit that the foreground can bear.
 
 ## Saving and restoring
 Save `baseline()` when a run ends, even in the middle of a pause, and start the next run from it. While the pace is being learned afresh it's none, and you must then **discard the old record**, or the next run goes back to the pace that was given up.
@@ -180,8 +190,9 @@ demo/main.stet is a fuller example, and bench/main.stet times the package. Build
 ## What's proved
 These hold for any policy, and for each kind of work however the kinds are mixed. The laws about several calls are in proved.stet.
 
-- **One slow report never suspends a task.** A suspension needs at least two slow reports, more slow than normal, and a p-value within the chosen level. No report is counted twice.
-- **Reports are judged by your policy and baseline.** Once the pace is known, each report with work and time counts as slow just if it's beyond both the tolerance and the task's scatter. A slow or normal verdict comes as soon as its level is met, with those counts as its evidence.
+- **One slow report never suspends a task.** A suspension needs at least two slow reports, more slow than normal, and either a p-value within the chosen level or a test that has run for the time limit. No report is counted twice.
+- **Reports are judged by your policy and baseline.** Once the pace is known, each report with work and time counts as slow just if it's beyond both the tolerance and the task's scatter. A slow or normal verdict comes as soon as its level is met, or a slow one as soon as the time limit allows, with those counts as its evidence. A report that isn't counted ends nothing.
+- **A test time limit can only bring on a pause.** A report gets the same verdict as it would if the limit were lifted just then, except that it may earn a pause in place of no verdict or an inconclusive one. Its test has then run for at least the limit, with more slow reports than normal ones. The rules below hold for that pause as for any other.
 - **Time spent suspended is never counted.** However long each suspension lasts, every later verdict, its evidence and the baseline are the same. A verdict's running time is exactly the time that the task ran for that kind's reports since its last verdict, or less if the pace was still being learned for some of it, or if another kind's suspension came between.
 - **Pauses double exactly up to the ceiling.** The first is the minimum, a normal verdict returns to the minimum, and nothing else changes them. A task can't report or resume until its pause is over.
 - **The reports of a slow or inconclusive test are never learned.** Whatever they were, every later verdict and baseline is the same.
@@ -197,7 +208,7 @@ The clock ends after 18,000 years, and a pause that would pass its end stops the
 
 ## What's only tested
 - **The p-values,** against exact binomial sums for every possible count. The proofs take them as given.
-- **What pace and scatter are learned,** including that they stay numbers that the next run accepts, and that a drift limit cuts a move to exactly its bound and leaves a smaller one alone. So are an evidence's `observed_pace`, and merging reports that have no work or no time. A plain model that learns for itself has to give the same verdicts and baselines, over generated calls, kinds, policies and restarts. How well the learning copes with noise and contention is tested on fixed seeds, including how much time a task loses when it's alone. That's typically under 1% with even noise, and under 10% with a long tail, but an unlucky first pace can cost all of `relearn_after`.
+- **What pace and scatter are learned,** including that they stay numbers that the next run accepts, and that a drift limit cuts a move to exactly its bound and leaves a smaller one alone. So are an evidence's `observed_pace`, and merging reports that have no work or no time. A plain model that learns for itself has to give the same verdicts and baselines, over generated calls, kinds, policies and restarts. How well the learning copes with noise and contention is tested on fixed seeds, including how much time a task loses when it's alone. With no test time limit, that's typically under 1% with even noise, and under 10% with a long tail, but an unlucky first pace can cost all of `relearn_after`.
 - **The simulated kernel's times,** and so that no work is lost and that the time saved is the true difference. A plain model of its queues has to give the same timings, verdicts and final baselines, over generated workloads, including ones with phases and starting baselines. A script also checks every verdict of a simulated day.
 
 A `Policy`'s, a `Job`'s and a `Phase`'s ranges are checked at run time, and a value outside them panics where it's made.

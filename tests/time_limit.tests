@@ -1,6 +1,7 @@
 // A task with long units, under a limit on the running time of a test. Each report is of one unit,
 // unless it says otherwise.
 import polite { Baseline, Decision, Evidence, Kind, Policy, Regulator, Verdict }
+import random
 import sim
 import tasks
 
@@ -145,4 +146,26 @@ test "a kind's first 31 reports aren't judged, and their time doesn't count towa
   }
 
   expect task.decisions() == [(34, :suspend(1s))] and task.counts() == [(3, 0, 6s)]
+}
+
+// Returns the time that a new task on an idle machine is paused for in a day's work, as a
+// percentage of the time that it runs.
+fn percent_lost_alone(test_time_limit: Duration?, seed: Int) -> F64 {
+  var task = Task { regulator: Regulator.new(start, Policy { test_time_limit }) }
+  var rng = random.new(seed), ran = 0s
+  while ran < 24h {
+    time = rng.between(1000, 3000) * 1ms
+    ran += time
+    task.report(time)
+  }
+
+  100.0 * (task.now - start - ran).float_seconds() / ran.float_seconds()
+}
+
+// This takes the median, since an unlucky first pace can cost any amount up to `relearn_after`.
+test "a limit costs an erratic task that's alone what README.md says" {
+  cases: [(Duration?, F64, F64); 3] = [(5s, 2.0, 4.0), (20s, 0.01, 0.2), (none, 0.0, 0.01)]
+  (limit, least, most) = each(cases)
+  losses = List.filled_by(7, seed => percent_lost_alone(limit, seed))
+  expect least <= losses.sorted_by(loss => loss)[3] < most
 }
