@@ -253,4 +253,5 @@ test "kinds that are each steady are never paused, however they're mixed" (
 test "the record is under 1 KB" {
   regulator = usual_task().regulator
   expect 0 < sim.bytes_allocated(() => { _ = Box.of(regulator) }) < 1000
+  expect bytes.memory_size(regulator) is some(estimate) and estimate <= 1024
 }
