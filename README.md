@@ -188,27 +188,28 @@ fn main() {
 demo/main.stet is a fuller example, and bench/main.stet times the package. Build one as in `stet build demo/main.stet -o tmp/demo`. On one core, a report took about 30 ns, and a simulated week with 7,000 searches took about 5 s.
 
 ## What's proved
-These hold for any policy, and for each kind of work however the kinds are mixed. The laws about several calls are in proved.stet.
+These hold for any policy, and for each kind of work however the kinds are mixed. The laws about several calls are in proved.stet. The proofs take the p-values as given, and don't cover how well a pace is learned, or storing a baseline.
 
 - **One slow report never suspends a task.** A suspension needs at least two slow reports, more slow than normal, and either a p-value within the chosen level or a test that has run for the time limit. No report is counted twice.
-- **Reports are judged by your policy and baseline.** Once the pace is known, each report with work and time counts as slow just if it's beyond both the tolerance and the task's scatter. A slow or normal verdict comes as soon as its level is met, or a slow one as soon as the time limit allows, with those counts as its evidence. A report that isn't counted ends nothing.
+- **Reports are judged by your policy and baseline.** Once the pace is known, each report with work and time counts as slow if it's beyond both the tolerance and the task's scatter, and otherwise as normal. A slow or normal verdict comes as soon as its level is met, or a slow one as soon as the time limit allows, with those counts as its evidence. A report that isn't counted ends nothing.
 - **A test time limit can only bring on a pause.** A report gets the same verdict as it would if the limit were lifted just then, except that it may earn a pause in place of no verdict or an inconclusive one. Its test has then run for at least the limit, with more slow reports than normal ones. The rules below hold for that pause as for any other.
-- **Time spent suspended is never counted.** However long each suspension lasts, every later verdict, its evidence and the baseline are the same. A verdict's running time is exactly the time that the task ran for that kind's reports since its last verdict, or less if the pace was still being learned for some of it, or if another kind's suspension came between.
-- **Pauses double exactly up to the ceiling.** The first is the minimum, a normal verdict returns to the minimum, and nothing else changes them. A task can't report or resume until its pause is over.
+- **Time spent suspended is never counted.** A suspension runs from a pause, or a call of `suspend`, until `resume`. However long it lasts, every later verdict, its evidence and the baseline are the same. A verdict's running time is exactly how long the task ran for that kind's reports since its last verdict. It's less only if some of those reports went into learning the pace, or were discarded by another kind's pause, relearning or a restart.
+- **Pauses double exactly up to the ceiling.** In each run the first is the minimum, a normal verdict returns to the minimum, and nothing else changes them. A task can't report or resume until its pause is over.
 - **The reports of a slow or inconclusive test are never learned.** Whatever they were, every later verdict and baseline is the same.
 - **One kind's reports are never evidence about another, or learned into its pace.** A verdict, and what's learned from it, are the same whatever the regulator holds about the other kinds, given the same running time and next pause. A report leaves the other kinds just as they were, except that a suspension discards their reports that await a verdict, unlearned.
-- **Relearning comes just at its limit.** The regulator drops a kind's pace just at a suspension for that kind that leaves its pauses at `relearn_after` or beyond. They're counted from its last nine normal verdicts in a row, or its last relearning. No other kind's verdicts add to them or clear them.
-- **Restarts don't change either count.** However often a task is saved and restored as above, and whatever each run's policy, its pauses and its normal verdicts in a row are counted as in one long run. A saved record is never refused for its counts.
+- **Relearning comes at its limit, and no sooner.** The regulator gives up a kind's pace when a pause for that kind leaves its total of pauses at `relearn_after` or beyond, and at no other time unless you ask. Only relearning, or nine normal verdicts in a row on that kind, clears the total. So this doesn't cap the time lost by a task that often passes nine in a row.
+- **Restarts don't change the counts toward relearning.** If each run starts from the baselines that the last one ended with, the pauses and the normal verdicts in a row are counted as in one long run, whatever each run's policy. Those baselines are never refused for their counts. Saving them when a run is stopped is up to you.
 - **Under a drift limit, no verdict moves a pace that's kept further than its running time allows,** up or down. The bound is worked out in floating point, so it's rounded as a pace is.
-- **A steady task is never suspended.** That's proved for a task that starts from `Regulator.new` and only calls `report`, each time with some work and some time. Each kind's paces may differ by up to nine tenths of the tolerance, which is 18% by default, and at most a thousandfold. A kind that's this steady never earns a pause, whatever the others do.
-- A refused call changes nothing. The regulator never panics, and `new`, `report`, `suspend` and `resume` never allocate.
+- **A task whose reports are steady is never suspended.** Steady means that a kind's slowest report takes at most 18% longer for each unit than its quickest. (With another tolerance it's nine tenths of that, up to a thousandfold.) Such a kind never earns a pause, whatever the others do. It's proved only for a task that starts from `Regulator.new`, never calls `suspend` or `relearn`, and has some work and some time in every report.
+- A refused call changes nothing. The regulator never panics on arguments that are in range, and `new`, `report`, `suspend` and `resume` never allocate.
 - In the kernel, only the last step is proved: adding up the foreground jobs' times, and subtracting one total from the other.
 
 The clock ends after 18,000 years, and a pause that would pass its end stops there.
 
 ## What's only tested
-- **The p-values,** against exact binomial sums for every possible count. The proofs take them as given.
+- **The p-values,** against exact binomial sums for every possible count.
+- **Storing a baseline** as JSON or bytes, and reading it back. The examples above that save to a file aren't tested.
 - **What pace and scatter are learned,** including that they stay numbers that the next run accepts, and that a drift limit cuts a move to exactly its bound and leaves a smaller one alone. So are an evidence's `observed_pace`, and merging reports that have no work or no time. A plain model that learns for itself has to give the same verdicts and baselines, over generated calls, kinds, policies and restarts. How well the learning copes with noise and contention is tested on fixed seeds, including how much time a task loses when it's alone. With no test time limit, that's typically under 1% with even noise, and under 10% with a long tail, but an unlucky first pace can cost all of `relearn_after`.
 - **The simulated kernel's times,** and so that no work is lost and that the time saved is the true difference. A plain model of its queues has to give the same timings, verdicts and final baselines, over generated workloads, including ones with phases and starting baselines. A script also checks every verdict of a simulated day.
 
-A `Policy`'s, a `Job`'s and a `Phase`'s ranges are checked at run time, and a value outside them panics where it's made.
+A `Policy`'s, a `Job`'s and a `Phase`'s ranges are checked at run time, and a value outside them panics where it's made. So does a kind outside 0 to 3, or negative work.
