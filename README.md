@@ -11,7 +11,7 @@ A `Regulator` is a fixed record of about 800 bytes. It reads no clock and never 
 import office/polite { Regulator }
 import tasks
 
-fn rebuild_index(batches: Int, index_batch: fn(Int) -> Size) {
+pub fn rebuild_index(batches: Int, index_batch: fn(Int) -> Size) {
   var regulator = Regulator.new(Clock.monotonic())
   for batch in 0..batches {
     documents = index_batch(batch)
@@ -79,7 +79,7 @@ import office/polite { Baseline, Policy, Regulator }
 data Record { baseline: Baseline? }
 Record is Json { is_saved = true }
 
-fn restore(file: Path, rules: Policy) -> Regulator {
+pub fn restore(file: Path, rules: Policy) -> Regulator {
   if io.exists(file) and json.decode<Record>(io.read(file)).baseline is some(saved) {
     return Regulator.with_baseline(Clock.monotonic(), saved, rules)
   }
@@ -87,7 +87,7 @@ fn restore(file: Path, rules: Policy) -> Regulator {
   Regulator.new(Clock.monotonic(), rules)
 }
 
-fn save(file: Path, regulator: Regulator) {
+pub fn save(file: Path, regulator: Regulator) {
   // A none is written too, which discards the old baseline.
   io.save(file, json.encode(Record { baseline: regulator.baseline() }))
 }
@@ -113,12 +113,14 @@ const merging: Kind = 1
 data Record { baseline: Baseline? = none, merge_baseline: Baseline? = none }
 Record is Json { is_saved = true }
 
-fn rebuild_index(file: Path, steps: [Kind], run_step: fn(Kind) -> Size) {
+pub fn rebuild_index(file: Path, steps: [Kind], run_step: fn(Kind) -> Size) {
   stored = if io.exists(file) { json.decode<Record>(io.read(file)) } else { Record {} }
-  var regulator = Regulator.with_baselines(
-    Clock.monotonic(),
-    [stored.baseline, stored.merge_baseline, none, none],
-  )
+  var regulator = Regulator.with_baselines(Clock.monotonic(), [
+    stored.baseline,
+    stored.merge_baseline,
+    none,
+    none,
+  ])
 
   for kind in steps {
     documents = run_step(kind)
@@ -160,7 +162,9 @@ fn main() {
   indexer = Job { units: 2000, disk: 10ms }
   workload = Workload { foreground: [search], background: [indexer] }
   outcome = kernel.simulate(workload, Policy {}, ruling => {
-    if ruling.verdict.decision is :suspend(pause) { Console.print("{ruling.at}: pause for {pause}") }
+    if ruling.verdict.decision is :suspend(pause) {
+      Console.print("{ruling.at}: pause for {pause}")
+    }
   })
 
   Console.print("saved {outcome.foreground_time_saved()}")  // saved 9.79s
@@ -208,7 +212,8 @@ The clock ends after 18,000 years, and a pause that would pass its end stops the
 
 ## What's only tested
 - **The p-values,** against exact binomial sums for every possible count.
-- **Storing a baseline** as JSON or bytes, and reading it back. The examples above that save to a file aren't tested.
+- **Storing a baseline** as JSON or bytes, and reading it back.
+- **The examples above,** on a simulated disk and clock. Each is a file in examples/, and a test checks that it's printed here as it is there.
 - **What pace and scatter are learned,** including that they stay numbers that the next run accepts, and that a drift limit cuts a move to exactly its bound and leaves a smaller one alone. So are an evidence's `observed_pace`, and merging reports that have no work or no time. A plain model that learns for itself has to give the same verdicts and baselines, over generated calls, kinds, policies and restarts. How well the learning copes with noise and contention is tested on fixed seeds, including how much time a task loses when it's alone. With no test time limit, that's typically under 1% with even noise, and under 10% with a long tail, but an unlucky first pace can cost all of `relearn_after`.
 - **The simulated kernel's times,** and so that no work is lost and that the time saved is the true difference. A plain model of its queues has to give the same timings, verdicts and final baselines, over generated workloads, including ones with phases and starting baselines. A script also checks every verdict of a simulated day.
 
