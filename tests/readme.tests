@@ -1,6 +1,6 @@
 // Runs README.md's examples. Each is a file in examples/, and the first test keeps the two alike.
 import json { Json }
-import polite { Baseline, Policy }
+import polite { Baseline }
 import sim
 import system { FakeDisk, FakeLog, FakeStdout }
 import tasks
@@ -55,18 +55,29 @@ test "the first example sits out its pauses" {
   expect Clock.monotonic() - start == 310ms + 200ms + 1s + 2s
 }
 
-test "what's saved is restored, and a none discards it" {
-  store(usual)
-  var regulator = saving.restore(file, Policy {})
-  expect regulator.baseline() == usual
-  regulator.relearn()
-  saving.save(file, regulator)
-  expect saving.restore(file, Policy {}).baseline() is none
+// The examples that save to a file.
+type Example = saving | kinds
+
+// Runs a task whose steps are all of kind 0.
+fn Example.run(self, steps: Size, step: fn() -> Size, path: Path = file) {
+  match self {
+    :saving => saving.rebuild_index(path, steps, _ => step())
+    :kinds => kinds.rebuild_index(path, List.filled(steps, 0), _ => step())
+  }
 }
 
-test "a run of the example with kinds saves its pauses" {
+test "a run that finishes saves the pace that it learned, and the next adds its pauses" {
   sim.set_max_delay(0ms)
-  store(usual)
-  kinds.rebuild_index(file, [0; 10], _ => work_for(20ms))
+  example = each(Example.all)
+  example.run(31, () => work_for(10ms))
+  expect stored() == usual
+  example.run(10, () => work_for(20ms))
   expect stored() == Baseline { ..usual, paused: 3s, normal_in_a_row: 0 }
+}
+
+test "a run that finishes discards a pace that it gave up" {
+  sim.set_max_delay(0ms)
+  store(Baseline { ..usual, paused: 28_799s, normal_in_a_row: 0 })
+  each(Example.all).run(10, () => work_for(20ms))
+  expect stored() is none
 }
