@@ -1,4 +1,5 @@
 // Runs README.md's examples. Each is a file in examples/, and the first test keeps the two alike.
+import io
 import json { Json }
 import polite { Baseline }
 import sim
@@ -80,4 +81,44 @@ test "a run that finishes discards a pace that it gave up" {
   store(Baseline { ..usual, paused: 28_799s, normal_in_a_row: 0 })
   each(Example.all).run(10, () => work_for(20ms))
   expect stored() is none
+}
+
+type Stop = cancel | deadline
+
+fn Stop.after<E>(self, time: Duration, task: fn() fails E) fails E {
+  match self {
+    :cancel => tasks.cancel_when(task, () => { _ = tasks.sleep(time) })
+    :deadline => _ = tasks.within(time, task)
+  }
+}
+
+test "a run that's stopped in a pause or in a step saves its pauses, and starts no further step" {
+  sim.set_max_delay(0ms)
+  (example, stop) = (each(Example.all), each(Stop.all))
+  (time, steps, paused) = each((5s, 15, 7s), (1150ms, 8, 1s))
+  store(usual)
+  var started = 0
+  stop.after(time, () => example.run(1000, () => {
+    started += 1
+    work_for(20ms)
+  }))
+
+  expect stored() == Baseline { ..usual, paused, normal_in_a_row: 0 }
+  expect started == steps
+}
+
+test "a run that's stopped discards a pace that it gave up" {
+  sim.set_max_delay(0ms)
+  (example, stop) = (each(Example.all), each(Stop.all))
+  store(Baseline { ..usual, paused: 28_799s, normal_in_a_row: 0 })
+  stop.after(500ms, () => example.run(1000, () => work_for(20ms)))
+  expect stored() is none
+}
+
+test "a save that fails is reported with its own reason, whether or not the run was stopped" {
+  (example, stop, time) = (each(Example.all), each(Stop.all), each(500ms, 1h))
+  expect stop.after(
+    time,
+    () => example.run(100, () => work_for(20ms), "absent/pace.json"),
+  ) fails io.Error { reason: :missing, .. }
 }
