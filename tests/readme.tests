@@ -1,7 +1,7 @@
 // Runs README.md's examples. Each is a file in examples/, and the first test keeps the two alike.
 import io
 import json { Json }
-import polite { Baseline }
+import polite { Baseline, Regulator }
 import sim
 import system { FakeDisk, FakeLog, FakeStdout }
 import tasks
@@ -121,4 +121,94 @@ test "a save that fails is reported with its own reason, whether or not the run 
     time,
     () => example.run(100, () => work_for(20ms), "absent/pace.json"),
   ) fails io.Error { reason: :missing, .. }
+}
+
+type StepMs = Int where 0 <= it <= 30
+type RunMs = Int where 0 <= it <= 4000
+
+// A step that's stubborn runs to its end, even if its task is stopped.
+data Step { ms: StepMs, is_stubborn: Bool }
+
+fn Step.run(self) -> Size {
+  if @is_stubborn {
+    tasks.uncanceled(forever, () => work_for(@ms * 1ms))
+  } else {
+    work_for(@ms * 1ms)
+  }
+}
+
+// Returns how many steps begin before `end`, and what's known after those that are over by then.
+fn run_until(end: Duration, saved: Baseline, steps: [Step]) -> (Int, Baseline?) {
+  start = MonotonicTime.distant_past()
+  var regulator = Regulator.with_baseline(start, saved), now = start, begun = 0
+  for step in steps {
+    if now >= start + end { break }
+    if regulator.suspended_until() is not none { regulator.resume(now) }
+    begun += 1
+    now += step.ms * 1ms
+    if now >= start + end { break }
+    _ = regulator.report(1, now)
+    now = regulator.suspended_until() else now
+  }
+
+  (begun, regulator.baseline())
+}
+
+test "whenever a run is stopped, it begins no more steps, and saves what its whole ones showed" (
+  stints: List<(Step, u8)>,
+  end_ms: RunMs,
+) {
+  sim.set_max_delay(0ms)
+  (example, stop) = (each(Example.all), each(Stop.all))
+  (paused, normal_in_a_row) = each((0s, 9), (5s, 8), (28_798s, 0))
+  saved = Baseline { ..usual, paused, normal_in_a_row }
+  steps = stints.flat_map(((step, count)) => List.filled(count % 16, step))
+
+  // The half keeps the stop from tying with the end of a step, when either could come first.
+  end = end_ms * 1ms + 500us
+  store(saved)
+  var begun = 0
+  stop.after(end, () => example.run(steps.size, () => {
+    begun += 1
+    steps[begun - 1].run()
+  }))
+
+  expect (begun, stored()) == run_until(end, saved, steps)
+}
+
+test "a run that's stopped long before its step ends still saves" {
+  sim.set_max_delay(0ms)
+  (example, stop) = (each(Example.all), each(Stop.all))
+  store(usual)
+  var begun = 0
+  stop.after(2s, () => example.run(1000, () => {
+    begun += 1
+    tasks.uncanceled(forever, () => work_for(if begun <= 5 { 20ms } else { 1h }))
+  }))
+
+  expect begun == 6 and stored() == Baseline { ..usual, paused: 1s, normal_in_a_row: 0 }
+}
+
+// The disk takes time here, so some of these stops come while the file is being read or written.
+test "a stop never fails a run, even if it comes before the first step or after the last" {
+  (example, stop, end) = (each(Example.all), each(Stop.all), each(0..40) * 1ms)
+  store(usual)
+  stop.after(end, () => example.run(1, () => {
+    expect not tasks.is_canceled()
+    work_for(10ms)
+  }))
+
+  expect stored() == usual
+}
+
+test "the first example begins no batch once it's stopped" {
+  sim.set_max_delay(0ms)
+  (end, batches) = each((15ms, 2), (500ms, 36))
+  var begun = 0
+  each(Stop.all).after(end, () => regulating.rebuild_index(1000, batch => {
+    begun += 1
+    work_for(if batch < 31 { 10ms } else { 20ms })
+  }))
+
+  expect begun == batches
 }
