@@ -14,11 +14,13 @@ import tasks
 pub fn rebuild_index(batches: Int, index_batch: fn(Int) -> Size) {
   var regulator = Regulator.new(Clock.monotonic())
   for batch in 0..batches {
+    if not tasks.yield_now() { return }  // The task was canceled, or is past its deadline.
     documents = index_batch(batch)
+    if tasks.is_canceled() { return }  // Work that was cut short says nothing about the pace.
     verdict = regulator.report(documents, Clock.monotonic()) else continue
     if verdict.decision is :suspend(pause) {
       Log.line("{verdict.evidence.slow_reports} slow reports, so pausing for {pause}")
-      if tasks.sleep(pause) != :woke { return }  // The task was canceled.
+      if tasks.sleep(pause) != :woke { return }
       regulator.resume(Clock.monotonic())
     }
   }
@@ -71,6 +73,8 @@ The price is that **an erratic task is paused more often when it's alone.** One 
 ## Saving and restoring
 Save `baseline()` when a run ends, even in the middle of a pause, and start the next run from it. While the pace is being learned afresh it's none, and you must then **discard the old record**, or the next run goes back to the pace that was given up.
 
+A task that's canceled, or past its deadline, can only use files inside `tasks.uncanceled`. (`as_cleanup` gives up 5 s after the stop, which a long batch can outlast.) This one then begins no further batch, saves, and returns normally. It fails if the save does. Its batches can't fail, so if yours can, as file calls do once they're stopped, catch the failure and save before you pass it on.
+
 ```stet
 import io
 import json { Json }
@@ -81,8 +85,11 @@ data Record { baseline: Baseline? }
 Record is Json { is_saved = true }
 
 fn restore(file: Path, rules: Policy) -> Regulator {
-  if io.exists(file) and json.decode<Record>(io.read(file)).baseline is some(saved) {
-    return Regulator.with_baseline(Clock.monotonic(), saved, rules)
+  if io.exists(file) {
+    stored = json.decode<Record>(tasks.uncanceled(forever, () => io.read(file)))
+    if stored.baseline is some(saved) {
+      return Regulator.with_baseline(Clock.monotonic(), saved, rules)
+    }
   }
 
   Regulator.new(Clock.monotonic(), rules)
@@ -90,16 +97,21 @@ fn restore(file: Path, rules: Policy) -> Regulator {
 
 fn save(file: Path, regulator: Regulator) {
   // A none is written too, which discards the old baseline.
-  io.save(file, json.encode(Record { baseline: regulator.baseline() }))
+  record = Record { baseline: regulator.baseline() }
+
+  // A task that has been stopped can't otherwise use files.
+  tasks.uncanceled(forever, () => io.save(file, json.encode(record)))
 }
 
 pub fn rebuild_index(file: Path, batches: Int, index_batch: fn(Int) -> Size) {
   var regulator = restore(file, Policy {})
   for batch in 0..batches {
+    if not tasks.yield_now() { break }  // The task was canceled, or is past its deadline.
     documents = index_batch(batch)
+    if tasks.is_canceled() { break }  // Work that was cut short says nothing about the pace.
     verdict = regulator.report(documents, Clock.monotonic()) else continue
     if verdict.decision is :suspend(pause) {
-      if tasks.sleep(pause) != :woke { break }  // The task was canceled.
+      if tasks.sleep(pause) != :woke { break }
       regulator.resume(Clock.monotonic())
     }
   }
@@ -129,7 +141,10 @@ data Record { baseline: Baseline? = none, merge_baseline: Baseline? = none }
 Record is Json { is_saved = true }
 
 pub fn rebuild_index(file: Path, steps: [Kind], run_step: fn(Kind) -> Size) {
-  stored = if io.exists(file) { json.decode<Record>(io.read(file)) } else { Record {} }
+  stored = tasks.uncanceled(forever, () => {
+    if io.exists(file) { json.decode<Record>(io.read(file)) } else { Record {} }
+  })
+
   var regulator = Regulator.with_baselines(Clock.monotonic(), [
     stored.baseline,
     stored.merge_baseline,
@@ -138,20 +153,25 @@ pub fn rebuild_index(file: Path, steps: [Kind], run_step: fn(Kind) -> Size) {
   ])
 
   for kind in steps {
+    if not tasks.yield_now() { break }  // The task was canceled, or is past its deadline.
     documents = run_step(kind)
+    if tasks.is_canceled() { break }  // Work that was cut short says nothing about the pace.
     verdict = regulator.report(documents, Clock.monotonic(), kind) else continue
     if verdict.decision is :suspend(pause) {
       Log.line("kind {verdict.evidence.kind} is slow, so pausing for {pause}")
-      if tasks.sleep(pause) != :woke { break }  // The task was canceled.
+      if tasks.sleep(pause) != :woke { break }
       regulator.resume(Clock.monotonic())
     }
   }
 
   // A none is written too, which discards that kind's old baseline.
-  io.save(file, json.encode(Record {
+  record = Record {
     baseline: regulator.baseline(scanning),
     merge_baseline: regulator.baseline(merging),
-  }))
+  }
+
+  // A task that has been stopped can't otherwise use files.
+  tasks.uncanceled(forever, () => io.save(file, json.encode(record)))
 }
 ```
 
@@ -228,7 +248,7 @@ The clock ends after 18,000 years, and a pause that would pass its end stops the
 ## What's only tested
 - **The p-values,** against exact binomial sums for every possible count.
 - **Storing a baseline** as JSON or bytes, and reading it back.
-- **The examples above,** on a simulated disk and clock. Each is a file in examples/, and a test checks that it's printed here as it is there.
+- **The examples above,** on a simulated disk and clock, including that those with a file save it whenever they're canceled or pass a deadline. Each is a file in examples/, and a test checks that it's printed here as it is there.
 - **What pace and scatter are learned,** including that they stay numbers that the next run accepts, and that a drift limit cuts a move to exactly its bound and leaves a smaller one alone. So are an evidence's `observed_pace`, and merging reports that have no work or no time. A plain model that learns for itself has to give the same verdicts and baselines, over generated calls, kinds, policies and restarts. How well the learning copes with noise and contention is tested on fixed seeds, including how much time a task loses when it's alone. With no test time limit, that's typically under 1% with even noise, and under 10% with a long tail, but an unlucky first pace can cost all of `relearn_after`.
 - **The simulated kernel's times,** and so that no work is lost and that the time saved is the true difference. A plain model of its queues has to give the same timings, verdicts and final baselines, over generated workloads, including ones with phases and starting baselines. A script also checks every verdict of a simulated day.
 

@@ -11,7 +11,10 @@ data Record { baseline: Baseline? = none, merge_baseline: Baseline? = none }
 Record is Json { is_saved = true }
 
 pub fn rebuild_index(file: Path, steps: [Kind], run_step: fn(Kind) -> Size) {
-  stored = if io.exists(file) { json.decode<Record>(io.read(file)) } else { Record {} }
+  stored = tasks.uncanceled(forever, () => {
+    if io.exists(file) { json.decode<Record>(io.read(file)) } else { Record {} }
+  })
+
   var regulator = Regulator.with_baselines(Clock.monotonic(), [
     stored.baseline,
     stored.merge_baseline,
@@ -20,18 +23,23 @@ pub fn rebuild_index(file: Path, steps: [Kind], run_step: fn(Kind) -> Size) {
   ])
 
   for kind in steps {
+    if not tasks.yield_now() { break }  // The task was canceled, or is past its deadline.
     documents = run_step(kind)
+    if tasks.is_canceled() { break }  // Work that was cut short says nothing about the pace.
     verdict = regulator.report(documents, Clock.monotonic(), kind) else continue
     if verdict.decision is :suspend(pause) {
       Log.line("kind {verdict.evidence.kind} is slow, so pausing for {pause}")
-      if tasks.sleep(pause) != :woke { break }  // The task was canceled.
+      if tasks.sleep(pause) != :woke { break }
       regulator.resume(Clock.monotonic())
     }
   }
 
   // A none is written too, which discards that kind's old baseline.
-  io.save(file, json.encode(Record {
+  record = Record {
     baseline: regulator.baseline(scanning),
     merge_baseline: regulator.baseline(merging),
-  }))
+  }
+
+  // A task that has been stopped can't otherwise use files.
+  tasks.uncanceled(forever, () => io.save(file, json.encode(record)))
 }
