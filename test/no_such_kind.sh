@@ -9,6 +9,7 @@ program=tmp/no_such_kind/main.stet
 check() {
   cat > $program <<END
 import polite { Kind, Regulator }
+import polite/kernel
 
 fn main() {
   var regulator = Regulator.new(Clock.monotonic())
@@ -24,7 +25,11 @@ END
 expect_refusal() {
   output=$(check "$1" 'Kind.of(2) else return') || { echo "$1 refuses a kind: $output"; exit 1; }
   if output=$(check "$1" 'Kind.of(7)'); then echo "$1 accepts \"no such kind\""; exit 1; fi
-  echo "$output" | grep -q 'main.stet:6:.*type-mismatch' || { echo "$1: $output"; exit 1; }
+  echo "$output" | grep -q 'main.stet:7:.*type-mismatch' || { echo "$1: $output"; exit 1; }
 }
 
+# These are all the ways to give the package a kind.
+expect_refusal '_ = regulator.report(1, Clock.monotonic(), kind)'
+expect_refusal '_ = regulator.baseline(kind)'
+expect_refusal '_ = kernel.Phase { units: 1, kind }'
 expect_refusal 'regulator.relearn(kind)'
