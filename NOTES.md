@@ -20,6 +20,7 @@
 14. A test time limit never causes a pause until a test has run for that long, with more slow reports than normal ones.
 15. A pause that the limit causes is like any other: it doubles, it counts toward relearning, and its reports are never learned.
 16. A task that follows README.md's examples keeps its pauses, and discards a pace that it gave up, whether it finishes or is canceled.
+17. Every kind is forgotten at a caller's request only when the caller names no kind.
 
 ## Other rules
 - All the running time since the task's last report belongs to the kind that the next report names. A report with no work, or no running time, is merged into the next of its own kind, even across a suspension or relearning.

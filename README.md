@@ -34,7 +34,7 @@ pub fn rebuild_index(batches: Int, index_batch: fn(Int) -> Size) {
 | `suspend(now)` | Says that the task has stopped for another reason, such as having nothing to do. |
 | `baseline()`, `Regulator.with_baseline` | Carry the learned pace, and the counts toward relearning it, over to a later run. |
 | `baselines()`, `Regulator.with_baselines` | The same, for every kind of work. |
-| `relearn(kind)`, `relearn()` | Says that one kind of work, or every kind, now has a different cost. |
+| `relearn(kind)`, `relearn()` | Says that one kind of work, or with none named, every kind, now has a different cost. |
 
 The first 31 reports teach it the task's pace, and it follows gradual changes after that. Each later report is slow or normal, and a sign test weighs the two counts until one is too far ahead to be chance. Pass a `Policy` to `Regulator.new` to change any of these:
 
@@ -125,7 +125,7 @@ Store all four of its fields. Besides `pace` and `scatter`, it has `paused`, the
 The new run begins unsuspended, at the minimum pause, with no reports awaiting a verdict. Its own policy decides: if the pauses are already at its limit, its next suspension gives up the pace, unless nine normal verdicts in a row come first.
 
 ## Kinds of work
-If a task's units don't all cost the same, the costly ones are taken for contention. So name each report's kind, from 0 to 3. With none named it's kind 0, and any other number panics, so check one from outside with `Kind.of`. This task scans and merges, and saves and restores a baseline for each:
+If a task's units don't all cost the same, the costly ones are taken for contention. So name each report's kind, from 0 to 3. With none named it's kind 0, and any other number panics, so check one from outside with `Kind.of`. That gives none for a bad number, and no call accepts a none, so write `kind = Kind.of(number) else …` to say what happens then. This task scans and merges, and saves and restores a baseline for each:
 
 ```stet
 import io

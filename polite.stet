@@ -30,6 +30,12 @@ const kind_count = 4
 // Each kind of work that a task does has its own pace, and its own sign test.
 pub type Kind = Int where 0 <= it < kind_count
 
+// What `relearn` forgets. It isn't a `Kind?`, or the none that `Kind.of` gives for a bad number
+// would mean every kind. It's wider than an Int so that no bad number means that either.
+pub type KindOrEvery = i128 where 0 <= it < kind_count or it == every_kind
+
+const every_kind = i128.max_value()
+
 // A baseline for each kind, in order, or none for one whose pace has to be learned.
 pub type Baselines = [Baseline?; kind_count]
 
@@ -411,10 +417,10 @@ pub fn Regulator.resume(edit self, now: MonotonicTime) fails Refusal {
 // Forgets a kind's pace, and the reports that were compared with it. With no kind named, it forgets
 // them all. Call this when work comes to have a different cost. It doesn't end a pause, or change
 // the next one.
-pub fn Regulator.relearn(edit self, kind: Kind? = none) {
+pub fn Regulator.relearn(edit self, kind: KindOrEvery = every_kind) {
   claim identical(@stopwatch, old @stopwatch)
   claim every other: Kind {
-    if kind is none or kind == other {
+    if kind == every_kind or kind == other {
       identical(@ledgers[other], Ledger {
         ..(old self).ledgers[other],
         learner: Learner.new(),
@@ -425,9 +431,10 @@ pub fn Regulator.relearn(edit self, kind: Kind? = none) {
     }
   }
 
-  match kind {
-    some(named) => @ledgers[named].relearn()
-    none => for edit ledger in @ledgers { ledger.relearn() }
+  if kind == every_kind {
+    for edit ledger in @ledgers { ledger.relearn() }
+  } else {
+    @ledgers[Int(kind)].relearn()
   }
 }
 

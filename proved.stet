@@ -145,7 +145,7 @@ pub fn only_running_time_is_counted(
         is_running = true
       }
       :relearn(kind) => {
-        regulator.relearn(kind)
+        if kind is some(named) { regulator.relearn(named) } else { regulator.relearn() }
         if kind is none or kind == watched { is_exact = false }
         continue
       }
@@ -195,7 +195,7 @@ pub fn unconfirmed_pace_is_dropped_at_the_limit(
       :suspend => regulator.suspend(now) catch _ { continue }
       :resume => regulator.resume(now) catch _ { continue }
       :relearn(kind) => {
-        regulator.relearn(kind)
+        if kind is some(named) { regulator.relearn(named) } else { regulator.relearn() }
         if kind is none or kind == watched {
           paused = 0s
           passed = 9
@@ -422,7 +422,10 @@ fn Task.run(edit self, stint: Stint, wait: Duration) {
     @regulator.resume(@now)
   }
 
-  if stint.relearns_first { @regulator.relearn(stint.relearned) }
+  if stint.relearns_first {
+    if stint.relearned is some(named) { @regulator.relearn(named) } else { @regulator.relearn() }
+  }
+
   @now += stint.running_time
   if @now == MonotonicTime.distant_future() { fail EndOfClock {} }
 }

@@ -292,7 +292,7 @@ fn Pair.run(edit self, step: Step) {
     }
     :resume => @resume()
     :relearn(named) => {
-      @regulator.relearn(named)
+      if named is some(kind) { @regulator.relearn(kind) } else { @regulator.relearn() }
       for kind in 0..4 {
         if named is none or named == kind { @model.kinds[kind].relearn() }
       }
