@@ -1,10 +1,10 @@
 # Notes
 
 ## Open questions
-- Should one slow report that outlasts the test time limit by itself suspend a task? Read literally, the limit's ticket says so, since one slow report is more than no normal ones. SPEC.md and rule 1 say never, so that test goes on, and the limit needs a second slow report.
+None.
 
 ## Rules that must always hold
-1. A task is never suspended on the strength of one slow report.
+1. A task is never suspended on the strength of one slow report, even one that outlasts the test time limit by itself.
 2. Time spent suspended never counts as slow progress.
 3. Pauses double exactly up to the chosen ceiling, and return to the minimum after a verdict of normal pace.
 4. Every verdict comes with the evidence that justifies it, and no report is evidence twice.
