@@ -11,7 +11,7 @@ None.
 5. The reports that got a task suspended are never learned as its normal pace.
 6. Regulation only delays background work: none is lost, and a task that's left alone at a steady pace is never suspended.
 7. The foreground time saved is the true difference between the same work with and without regulation.
-8. A pace that keeps getting a task suspended is given up after `relearn_after` of pauses, even if some tests pass by luck.
+8. A pace is given up once it has earned `relearn_after` of pauses without nine normal verdicts in a row. Fewer never put that off, and nine always do, lucky or not, so a task's pauses have no bound in all.
 9. Stopping, saving and restarting never loses or adds to the pauses that count toward giving up a pace, and never makes a lucky test count for more.
 10. Under a drift limit, no verdict moves a pace that's kept further than its running time allows.
 11. One kind's reports are never evidence about another kind, and are never learned into its pace.

@@ -52,12 +52,24 @@ Reports can't tell it everything:
 - **A task that has become slower for good** looks like one under contention that never ends, so it's paused for all of `relearn_after` before its new pace is learned.
 - **A load that builds up in small steps, or a quick spell,** is learned as the normal pace. After about 130 reports at twice its usual speed, a task that's alone can be paused for all of `relearn_after`. A drift limit guards against both.
 - **A task that starts on a busy machine** with no saved baseline learns the crowded pace, and corrects it once the machine has been quiet for a few hundred reports.
-- **The first pace can be unlucky.** For 1 to 4 in 100 very erratic tasks, 31 reports give one that's too quick, which can cost up to all of `relearn_after`.
+- **The first pace can be unlucky.** For 1 to 4 in 100 very erratic tasks, 31 reports give one that's too quick, which can cost all of `relearn_after`, or more if the task keeps passing nine tests in a row.
+
+## Three costly limits
+One report at a time, these can't be told from real contention or from a task's own noise, so the regulator doesn't guess. The figures are for the default policy unless another is given, and each report is of one unit.
+
+### A task that's alone can be paused without end
+**When.** Its slow reports come in runs that earn a pause, with nine normal verdicts in a row between them, which can take just 27 reports. Nine in a row put off relearning every time, lucky or not. That happens if its units vary in cost, or if a drift limit of 0 holds a pace that's a little too quick.
+
+**The cost** has no bound. It can be just under `relearn_after` between each nine in a row and the next, for as long as the task runs.
+- A new task repeats 30 cached documents of 1 ms and 10 uncached ones of 10 ms. It's paused for 1 s in every round of 130 ms, so for 30,000 s in 3,900 s of work, and its pace stays at 1 ms.
+- From a pace of 10 ms, a task repeats 30 units of 11 ms and 10 of 13 ms, 20,000 times. With a drift limit of 0 it's paused for 60,000 s, and keeps that pace.
+
+**What to do.** Make each report cover a whole round, or give the cheap and the costly units their own kinds. The first task is never paused if it reports once for each 40 units, or names two kinds. For the second, let the pace move. It's paused for 351 s with a drift limit of 1, and for 15 s with none.
 
 ## Steadying the pace
 By default the learned pace follows a change within seconds. Set a drift limit, as in `Policy { drift_limit: 1 }`, if your task has quick spells, such as a run of cached documents, or if foreground work piles up a little at a time. A verdict then moves the pace, up or down, by at most that percent of it for each second of running time in its evidence. The limit doesn't apply to the first pace, to relearning or to the scatter.
 
-At the default tolerance, a steady task then withstands a quick spell of **about 18 seconds divided by the limit,** however quick it is: 18 s with a limit of 1, and 9 s with 2. A longer spell can still cost all of `relearn_after`. With 0 it withstands any.
+At the default tolerance, a steady task then withstands a quick spell of **about 18 seconds divided by the limit,** however quick it is: 18 s with a limit of 1, and 9 s with 2. A longer spell can still cost all of `relearn_after`. With 0 it withstands any, but a pace that's a little too quick is then never corrected, and can cost pauses without end.
 
 The price is that a crowded start is slower to correct. With a limit of 1, a task with 10 ms units that starts at half speed needs 48 s of quiet before it yields, and not 2 s. On a busy machine it may never be corrected, and with 0 it never is, so start from a baseline that was learned at a quiet time.
 
@@ -249,7 +261,8 @@ The clock ends after 18,000 years, and a pause that would pass its end stops the
 - **The p-values,** against exact binomial sums for every possible count.
 - **Storing a baseline** as JSON or bytes, and reading it back.
 - **The examples above,** on a simulated disk and clock, including that those with a file save it whenever they're canceled or pass a deadline. Each is a file in examples/, and a test checks that it's printed here as it is there.
-- **What pace and scatter are learned,** including that they stay numbers that the next run accepts, and that a drift limit cuts a move to exactly its bound and leaves a smaller one alone. So are an evidence's `observed_pace`, and merging reports that have no work or no time. A plain model that learns for itself has to give the same verdicts and baselines, over generated calls, kinds, policies and restarts. How well the learning copes with noise and contention is tested on fixed seeds, including how much time a task loses when it's alone. With no test time limit, that's typically under 1% with even noise, and under 10% with a long tail, but an unlucky first pace can cost all of `relearn_after`.
+- **What pace and scatter are learned,** including that they stay numbers that the next run accepts, and that a drift limit cuts a move to exactly its bound and leaves a smaller one alone. So are an evidence's `observed_pace`, and merging reports that have no work or no time. A plain model that learns for itself has to give the same verdicts and baselines, over generated calls, kinds, policies and restarts. How well the learning copes with noise and contention is tested on fixed seeds, including how much time a task loses when it's alone. With no test time limit, that's typically under 1% with even noise, and under 10% with a long tail, but an unlucky first pace can cost all of `relearn_after`, or more.
+- **The figures and the remedies** under "Three costly limits".
 - **The simulated kernel's times,** and so that no work is lost and that the time saved is the true difference. A plain model of its queues has to give the same timings, verdicts and final baselines, over generated workloads, including ones with phases and starting baselines. A script also checks every verdict of a simulated day.
 
 A `Policy`'s, a `Job`'s and a `Phase`'s ranges are checked at run time, and a value outside them panics where it's made. So does a kind outside 0 to 3, or negative work.

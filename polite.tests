@@ -329,8 +329,8 @@ fn percent_lost_alone(noise: Noise, spread: F64, seed: Int) -> F64 {
 }
 
 // A pause is far longer than a test, so a few wrong verdicts can cost a lot of time. Noise with a
-// long tail earns more of them. This takes the median, since an unlucky first pace can cost any
-// amount up to `relearn_after`.
+// long tail earns more of them. This takes the median, since an unlucky first pace can cost all
+// of `relearn_after`, or more.
 test "a typical task that's alone loses little time, however erratic it is" {
   (noise, limit) = each((Noise.even, 1.0), (Noise.log_normal, 3.0), (Noise.exponential, 10.0))
   spread = each(0.2, 0.4, 0.6, 0.8, 1.0)
@@ -378,8 +378,9 @@ test "a task that has become slower for good is learned afresh, though some test
 
 type Misfit = work_became_slower | quick_spell_ended | saved_baseline_is_stale
 
-// However the regulator came to expect too much of it, a task that's alone gets going again. The
-// extra hour is for the pauses that an erratic task earns by chance.
+// However the regulator came to expect too much of it, a task with even noise gets going again. The
+// extra hour is for the pauses that an erratic task earns by chance. tests/limits.tests has tasks
+// that never do.
 test "a pace that no longer fits costs a task little more than `relearn_after`" {
   jitter = each(0.0, 0.1, 0.2, 0.5, 1.0)
   percent = each(110, 125, 140, 170, 200, 300, 400)

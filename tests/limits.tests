@@ -1,0 +1,82 @@
+// The figures and the remedies that README.md gives under "Three costly limits".
+import polite { Baseline, Kind, Pace, PercentPerSecond, Policy, Regulator, Verdict }
+
+const start = MonotonicTime.distant_past()
+
+// A task that sits out each pause.
+type Task {
+  regulator: Regulator,
+  now: MonotonicTime = start,
+  ran: Duration = 0s,
+  paused: Duration = 0s,
+  pauses: Int = 0,
+}
+
+fn new_task(rules: Policy = Policy {}) -> Task { Task { regulator: Regulator.new(start, rules) } }
+
+fn task_from_10ms(rules: Policy = Policy {}) -> Task {
+  usual = Baseline { pace: 10_000.0, scatter: 0.0 }
+  Task { regulator: Regulator.with_baseline(start, usual, rules) }
+}
+
+fn Task.report(edit self, time: Duration, work: Size = 1, kind: Kind = 0) -> Verdict? {
+  @now += time
+  @ran += time
+  verdict = try @regulator.report(work, @now, kind)
+  if verdict.decision is :suspend(pause) {
+    @now += pause
+    @paused += pause
+    @pauses += 1
+    @regulator.resume(@now)
+  }
+
+  verdict
+}
+
+fn Task.work(edit self, units: Size, time_each: Duration, kind: Kind = 0) {
+  for _ in 0..units { _ = @report(time_each, kind: kind) }
+}
+
+// Each round is 30 quick units, and then some slow ones.
+fn Task.repeat(edit self, rounds: Size, quick: Duration, slow: Duration, slow_units: Size = 10) {
+  for _ in 0..rounds {
+    @work(30, quick)
+    @work(slow_units, slow)
+  }
+}
+
+fn Task.pace(self) -> Pace? { @regulator.baseline()?.pace }
+
+test "runs of cached and uncached documents are paused in every round, and never relearned" {
+  var task = new_task()
+  task.repeat(30_000, 1ms, 10ms)
+  expect task.pauses == 30_000 and task.paused == 30_000s and task.ran == 3900s
+  expect task.pace() == 1000.0
+}
+
+test "they're never paused if each report covers a round, or if they're of different kinds" {
+  var batched = new_task(), named = new_task()
+  for _ in 0..30_000 {
+    _ = batched.report(130ms, work: 40)
+    named.work(30, 1ms, kind: 0)
+    named.work(10, 10ms, kind: 1)
+  }
+
+  expect batched.pauses == 0 and named.pauses == 0
+}
+
+test "a pace that's a little too quick costs pauses without end, unless it may drift" {
+  cases: [(PercentPerSecond?, Duration); 3] = [(0, 60_000s), (1, 351s), (none, 15s)]
+  (drift_limit, paused) = each(cases)
+  var task = task_from_10ms(Policy { drift_limit })
+  task.repeat(20_000, 11ms, 13ms)
+  expect task.paused == paused and (task.pace() == 10_000.0) == (drift_limit == 0)
+}
+
+test "each round can cost just under `relearn_after`, and one more pause gives up the pace" {
+  var task = task_from_10ms()
+  task.repeat(10, 10ms, 20ms, slow_units: 2275)
+  expect task.paused == 10 * 28_799s and task.pace() == 10_000.0
+  task.work(5, 20ms)
+  expect task.pace() is none
+}
