@@ -9,14 +9,14 @@ None.
 3. Pauses double exactly up to the chosen ceiling, and return to the minimum after a verdict of normal pace.
 4. Every verdict comes with the evidence that justifies it, and no report is evidence twice.
 5. The reports that got a task suspended are never learned as its normal pace.
-6. Regulation only delays background work: none is lost, and a task that's left alone at a steady pace is never suspended.
+6. Regulation only delays background work: none is lost, and a task that's left alone is never suspended if its pace has been steady ever since it began to learn it.
 7. The foreground time saved is the true difference between the same work with and without regulation.
 8. A pace is given up once it has earned `relearn_after` of pauses without nine normal verdicts in a row. Fewer never put that off, and nine always do, lucky or not, so a task's pauses have no bound in all.
 9. Stopping, saving and restarting never loses or adds to the pauses that count toward giving up a pace, and never makes a lucky test count for more.
 10. Under a drift limit, no verdict moves a pace that's kept further than its running time allows.
 11. One kind's reports are never evidence about another kind, and are never learned into its pace.
 12. One kind's good verdicts never keep another's stale pace from being given up.
-13. A task that's left alone, with each kind at its own steady pace, is never suspended, however it mixes them.
+13. A task that's left alone, with each kind steady in that way at its own pace, is never suspended, however it mixes them.
 14. A test time limit never causes a pause until a test has run for that long, with more slow reports than normal ones.
 15. A pause that the limit causes is like any other: it doubles, it counts toward relearning, and its reports are never learned.
 16. A task that follows README.md's examples keeps its pauses, and discards a pace that it gave up, whether it finishes or is canceled.

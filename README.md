@@ -50,7 +50,7 @@ The first 31 reports teach it the task's pace, and it follows gradual changes af
 Reports can't tell it everything:
 - **Contention under the tolerance goes unseen,** however much the foreground suffers. A search with 1 ms requests takes 11 times as long beside an indexer with 10 ms ones, but only slows the indexer by 10%. A lower `tolerance_percent` helps a task that's steady enough.
 - **A task that has become slower for good** looks like one under contention that never ends, so it's paused for all of `relearn_after` before its new pace is learned.
-- **A load that builds up in small steps, or a quick spell,** is learned as the normal pace. After about 130 reports at twice its usual speed, a task that's alone can be paused for all of `relearn_after`. A drift limit guards against both.
+- **A load that builds up in small steps** is learned as the normal pace. A drift limit only guards against one that builds up faster than the limit lets the pace follow.
 - **A task that starts on a busy machine** with no saved baseline learns the crowded pace, and corrects it once the machine has been quiet for a few hundred reports.
 - **The first pace can be unlucky.** For 1 to 4 in 100 very erratic tasks, 31 reports give one that's too quick, which can cost all of `relearn_after`, or more if the task keeps passing nine tests in a row.
 
@@ -66,10 +66,19 @@ One report at a time, these can't be told from real contention or from a task's 
 
 **What to do.** Make each report cover a whole round, or give the cheap and the costly units their own kinds. The first task is never paused if it reports once for each 40 units, or names two kinds. For the second, let the pace move. It's paused for 351 s with a drift limit of 1, and for 15 s with none.
 
+### A few quick reports can cost 8 hours
+**When.** They're learned as the pace, so that the task's usual work then looks slow.
+- **While the pace is being learned,** at first or afresh, it takes 16 of the 31 reports, and no drift limit helps. A new task does 16 units of 1 ms and then 10 minutes of 10 ms ones, and is paused for 28,863 s on an idle machine. With 15 quick units it's never paused.
+- **Once the pace is known,** it takes about 60 reports if there's no drift limit. From a pace of 10 ms, 63 units of 8 ms, or half a second, cost the same 28,863 s, and 62 cost nothing. Much quicker ones also widen the scatter, so it takes 127 of 5 ms, or 195 of 1 ms.
+
+**The cost** is at most `relearn_after` and the rest of the pause that reaches it, each time it happens and for each kind. It has no bound if `relearn_after` is none, or if the task keeps passing nine tests in a row, as above.
+
+**What to do.** Start from a baseline that was learned on ordinary work, and set a drift limit. From a pace of 10 ms with a limit of 1, neither spell costs a pause. The next section says how long a spell a limit withstands.
+
 ## Steadying the pace
 By default the learned pace follows a change within seconds. Set a drift limit, as in `Policy { drift_limit: 1 }`, if your task has quick spells, such as a run of cached documents, or if foreground work piles up a little at a time. A verdict then moves the pace, up or down, by at most that percent of it for each second of running time in its evidence. The limit doesn't apply to the first pace, to relearning or to the scatter.
 
-At the default tolerance, a steady task then withstands a quick spell of **about 18 seconds divided by the limit,** however quick it is: 18 s with a limit of 1, and 9 s with 2. A longer spell can still cost all of `relearn_after`. With 0 it withstands any, but a pace that's a little too quick is then never corrected, and can cost pauses without end.
+At the default tolerance, a steady task **whose pace is already known** then withstands a quick spell of **about 18 seconds divided by the limit,** however quick it is: 18 s with a limit of 1, and 9 s with 2. A longer spell can still cost all of `relearn_after`. With 0 a known pace withstands any, but a pace that's a little too quick is then never corrected, and can cost pauses without end.
 
 The price is that a crowded start is slower to correct. With a limit of 1, a task with 10 ms units that starts at half speed needs 48 s of quiet before it yields, and not 2 s. On a busy machine it may never be corrected, and with 0 it never is, so start from a baseline that was learned at a quiet time.
 

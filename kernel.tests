@@ -156,6 +156,16 @@ test "searches that pile up a second apart are only yielded to under a drift lim
   expect pauses(rulings).is_empty() and outcome.foreground_time_saved() == 0s
 }
 
+test "searches that pile up 10 s apart aren't yielded to under a drift limit of 1" {
+  workload = Workload {
+    foreground: List.filled_by(20, n => Job { units: 30_000, disk: 1ms, starts: 5s + n * 10s }),
+    background: [Job { units: 100_000, disk: 10ms }],
+  }
+
+  (outcome, rulings) = outcome_and_rulings(workload, Policy { drift_limit: 1 })
+  expect pauses(rulings).is_empty() and outcome.foreground_time_saved() == 0s
+}
+
 test "a pause that outlasts the clock is refused" {
   forever_pause = 24h * 365 * 40_000
   workload = Workload {
