@@ -47,7 +47,7 @@ The first 31 reports teach it the task's pace, and it follows gradual changes af
 | `drift_limit` | `none` | How fast the learned pace may move, in whole percent for each second of running time. With 0 it holds still. |
 | `test_time_limit` | `none` | The running time after which a test settles for more slow reports than normal ones, whatever `slow_level` is. It must be above 0. |
 
-Reports can't tell it everything:
+Reports can't tell it everything. The next section has the costliest limits, and these are others:
 - **Contention under the tolerance goes unseen,** however much the foreground suffers. A search with 1 ms requests takes 11 times as long beside an indexer with 10 ms ones, but only slows the indexer by 10%. A lower `tolerance_percent` helps a task that's steady enough.
 - **A task that has become slower for good** looks like one under contention that never ends, so it's paused for all of `relearn_after` before its new pace is learned.
 - **A load that builds up in small steps** is learned as the normal pace. A drift limit only guards against one that builds up faster than the limit lets the pace follow.
@@ -75,6 +75,13 @@ One report at a time, these can't be told from real contention or from a task's 
 
 **What to do.** Start from a baseline that was learned on ordinary work, and set a drift limit. From a pace of 10 ms with a limit of 1, neither spell costs a pause. The next section says how long a spell a limit withstands.
 
+### Heavy contention goes unseen if it slows half the reports or fewer
+**When.** The slow reports are spread among at least as many normal ones. The sign test counts reports, so it doesn't matter how slow they are. From a pace of 10 ms, a task whose units take 10 ms and 20 ms by turns is 50% slower, and is never paused. Every 32nd report is inconclusive, with 16 slow and 16 normal. If only every third is slow, the verdicts are normal.
+
+**The cost** is all that regulation would have saved, for as long as the contention lasts. In the kernel, a search that doubles every other unit of an indexer takes 150 s and not 105 s, just as with no regulation.
+
+**What to do.** Make each report cover enough units that most reports include a slow one. If that task reports two units at a time, its 5th report earns a pause of 1 s. The report as a whole still has to be slower than the tolerance.
+
 ## Steadying the pace
 By default the learned pace follows a change within seconds. Set a drift limit, as in `Policy { drift_limit: 1 }`, if your task has quick spells, such as a run of cached documents, or if foreground work piles up a little at a time. A verdict then moves the pace, up or down, by at most that percent of it for each second of running time in its evidence. The limit doesn't apply to the first pace, to relearning or to the scatter.
 
@@ -83,7 +90,7 @@ At the default tolerance, a steady task **whose pace is already known** then wit
 The price is that a crowded start is slower to correct. With a limit of 1, a task with 10 ms units that starts at half speed needs 48 s of quiet before it yields, and not 2 s. On a busy machine it may never be corrected, and with 0 it never is, so start from a baseline that was learned at a quiet time.
 
 ## Yielding sooner
-By default a pause takes at least five slow reports, so a task with long units fights the foreground for a long time whenever it wakes. Report more often if you can. If you can't, and you'd accept thinner evidence for a quicker answer, set a limit, as in `Policy { test_time_limit: 5s }`.
+By default a pause takes at least five slow reports, so a task with long units fights the foreground for a long time whenever it wakes. Report more often if you can, so long as each report still covers a fair mix of the work. If you can't, and you'd accept thinner evidence for a quicker answer, set a limit, as in `Policy { test_time_limit: 5s }`.
 
 A counted report then suspends the task if it leaves its kind's test with at least that much running time, and with more slow reports than normal ones. **It still takes two slow reports,** however long the first one was. The evidence has the true p-value for its counts, which may be as high as 0.5, and the pause is like any other. The limit never brings on a normal or inconclusive verdict, never delays a verdict, and doesn't apply while a kind's first 31 reports teach it its pace.
 

@@ -1,5 +1,6 @@
 // The figures and the remedies that README.md gives under "Three costly limits".
-import polite { Baseline, Kind, Pace, PercentPerSecond, Policy, Regulator, Verdict }
+import polite { Baseline, Decision, Kind, Pace, PercentPerSecond, Policy, Regulator, Verdict }
+import polite/kernel { Job, Workload }
 
 const start = MonotonicTime.distant_past()
 
@@ -131,4 +132,51 @@ test "a quick spell costs `relearn_after` and the rest of a pause, and with none
   task.work(16, 1ms)
   task.work(60_000, 10ms)
   expect task.paused > 200h and task.pace() == 1000.0
+}
+
+test "slowing every other report is never seen, however slow those are" {
+  slow = each(20ms, 1h)
+  var task = task_from_10ms()
+  for number in 1..=3200 {
+    verdict = task.report(if number % 2 == 0 { slow } else { 10ms })
+    expect (verdict is not none) == (number % 32 == 0)
+    if verdict is some(Verdict { decision, evidence }) {
+      expect decision == :inconclusive
+      expect evidence.slow_reports == 16 and evidence.normal_reports == 16
+    }
+  }
+
+  expect task.pauses == 0
+}
+
+test "slowing every third report passes for a normal pace" {
+  var task = task_from_10ms(), decisions = List<Decision>()
+  for number in 1..=3200 {
+    if task.report(if number % 3 == 0 { 1s } else { 10ms }) is some(verdict) {
+      decisions.push_unique(verdict.decision)
+    }
+  }
+
+  expect decisions == [:normal]
+}
+
+test "it's seen at the fifth report, if each covers a normal unit and a slow one" {
+  var task = task_from_10ms()
+  decisions = List.filled_by(5, _ => task.report(10ms + 20ms, work: 2)?.decision)
+  expect decisions[..4].all(decision => decision is none) and decisions[4] == Decision.suspend(1s)
+}
+
+test "a search that doubles every other unit of an indexer isn't yielded to" {
+  workload = Workload {
+    foreground: [Job { units: 5000, disk: 10ms, memory: 11ms, starts: 1s }],
+    background: [Job { units: 20_000, disk: 10ms }],
+  }
+
+  outcome = kernel.simulate(workload, Policy {}, ruling => {
+    expect ruling.verdict.decision is not :suspend(_)
+  })
+
+  expect outcome.regulated == outcome.unregulated
+  expect outcome.regulated.foreground_total == 149_991ms
+  expect kernel.run_unregulated(Workload { ..workload, background: [] }).foreground_total == 105s
 }
