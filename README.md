@@ -58,7 +58,7 @@ Reports can't tell it everything. The next section has the costliest limits, and
 One report at a time, these can't be told from real contention or from a task's own noise, so the regulator doesn't guess. The figures are for the default policy unless another is given, and each report is of one unit.
 
 ### A task that's alone can be paused without end
-**When.** Its slow reports come in runs that earn a pause, with nine normal verdicts in a row between them, which can take just 27 reports. Nine in a row put off relearning every time, lucky or not. That happens if its units vary in cost, or if a drift limit of 0 holds a pace that's a little too quick.
+**When.** Its slow reports come in runs that earn a pause, with nine normal verdicts in a row between them, which can take just 27 reports. That can happen if its units vary in cost, or if a drift limit of 0 holds a pace that's a little too quick. Nine in a row put off relearning every time, lucky or not.
 
 **The cost** has no bound. It can be just under `relearn_after` between each nine in a row and the next, for as long as the task runs.
 - A new task repeats 30 cached documents of 1 ms and 10 uncached ones of 10 ms. It's paused for 1 s in every round of 130 ms, so for 30,000 s in 3,900 s of work, and its pace stays at 1 ms.
@@ -78,14 +78,14 @@ One report at a time, these can't be told from real contention or from a task's 
 ### Heavy contention goes unseen if it slows half the reports or fewer
 **When.** The slow reports are spread among at least as many normal ones. The sign test counts reports, so it doesn't matter how slow they are. From a pace of 10 ms, a task whose units take 10 ms and 20 ms by turns is 50% slower, and is never paused. Every 32nd report is inconclusive, with 16 slow and 16 normal. If only every third is slow, the verdicts are normal.
 
-**The cost** is all that regulation would have saved, for as long as the contention lasts. In the kernel, a search that doubles every other unit of an indexer takes 150 s and not 105 s, just as with no regulation.
+**The cost** is that the foreground gets no protection at all, for as long as the contention lasts. In the kernel, a search that doubles every other unit of an indexer takes 150 s and not 105 s, just as with no regulation.
 
 **What to do.** Make each report cover enough units that most reports include a slow one. If that task reports two units at a time, its 5th report earns a pause of 1 s. The report as a whole still has to be slower than the tolerance.
 
 ## Steadying the pace
 By default the learned pace follows a change within seconds. Set a drift limit, as in `Policy { drift_limit: 1 }`, if your task has quick spells, such as a run of cached documents, or if foreground work piles up a little at a time. A verdict then moves the pace, up or down, by at most that percent of it for each second of running time in its evidence. The limit doesn't apply to the first pace, to relearning or to the scatter.
 
-At the default tolerance, a steady task **whose pace is already known** then withstands a quick spell of **about 18 seconds divided by the limit,** however quick it is: 18 s with a limit of 1, and 9 s with 2. A longer spell can still cost all of `relearn_after`. With 0 a known pace withstands any, but a pace that's a little too quick is then never corrected, and can cost pauses without end.
+At the default tolerance, a steady task **whose pace is already known** then withstands a quick spell of **about 18 seconds divided by the limit,** however quick it is: 18 s with a limit of 1, and 9 s with 2. A longer spell can still cost all of `relearn_after`. With 0 a known pace withstands any, but a pace that's a little too quick may then never be corrected, and can cost pauses without end.
 
 The price is that a crowded start is slower to correct. With a limit of 1, a task with 10 ms units that starts at half speed needs 48 s of quiet before it yields, and not 2 s. On a busy machine it may never be corrected, and with 0 it never is, so start from a baseline that was learned at a quiet time.
 
@@ -101,7 +101,7 @@ The price is that **an erratic task is paused more often when it's alone.** One 
 ## Saving and restoring
 Save `baseline()` when a run ends, even in the middle of a pause, and start the next run from it. While the pace is being learned afresh it's none, and you must then **discard the old record**, or the next run goes back to the pace that was given up.
 
-A task that's canceled, or past its deadline, can only use files inside `tasks.uncanceled`. (`as_cleanup` gives up 5 s after the stop, which a long batch can outlast.) This one then begins no further batch, saves, and returns normally. It fails if the save does. Its batches can't fail, so if yours can, as file calls do once they're stopped, catch the failure and save before you pass it on.
+A task that's canceled, or past its deadline, can only use files inside `tasks.uncanceled`. (`as_cleanup` gives up 5 s after the stop, which a long batch can outlast.) The task below then begins no further batch, saves, and returns normally. It fails if the save does. Its batches can't fail, so if yours can, as file calls do once they're stopped, catch the failure and save before you pass it on.
 
 ```stet
 import io
@@ -278,6 +278,7 @@ The clock ends after 18,000 years, and a pause that would pass its end stops the
 - **Storing a baseline** as JSON or bytes, and reading it back.
 - **The examples above,** on a simulated disk and clock, including that those with a file save it whenever they're canceled or pass a deadline. Each is a file in examples/, and a test checks that it's printed here as it is there.
 - **What pace and scatter are learned,** including that they stay numbers that the next run accepts, and that a drift limit cuts a move to exactly its bound and leaves a smaller one alone. So are an evidence's `observed_pace`, and merging reports that have no work or no time. A plain model that learns for itself has to give the same verdicts and baselines, over generated calls, kinds, policies and restarts. How well the learning copes with noise and contention is tested on fixed seeds, including how much time a task loses when it's alone. With no test time limit, that's typically under 1% with even noise, and under 10% with a long tail, but an unlucky first pace can cost all of `relearn_after`, or more.
+- **That only `relearn()` forgets every kind.** A number forgets just its own kind or panics, and a script checks that a program that passes on `Kind.of`'s result unchecked doesn't compile.
 - **The figures and the remedies** under "Three costly limits".
 - **The simulated kernel's times,** and so that no work is lost and that the time saved is the true difference. A plain model of its queues has to give the same timings, verdicts and final baselines, over generated workloads, including ones with phases and starting baselines. A script also checks every verdict of a simulated day.
 

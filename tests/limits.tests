@@ -114,6 +114,10 @@ test "a baseline and a drift limit of 1 withstand both spells" {
   expect cost_of_spell(task_from_10ms(Policy { drift_limit: 1 }), units, time_each) == 0s
 }
 
+test "a baseline and a drift limit of 0 withstand a spell of 10 minutes" {
+  expect cost_of_spell(task_from_10ms(Policy { drift_limit: 0 }), 600_000, 1ms) == 0s
+}
+
 test "a quick spell costs its 8 hours each time, and for each kind" {
   var task = new_task()
   for kind in 0..2 {
