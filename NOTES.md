@@ -1,26 +1,19 @@
 # Notes
 
-## Open questions
-None.
-
 ## Rules that must always hold
 1. A task is never suspended on the strength of one slow report, even one that outlasts the test time limit by itself.
 2. Time spent suspended never counts as slow progress.
-3. Pauses double exactly up to the chosen ceiling, and return to the minimum after a verdict of normal pace.
+3. Pauses double exactly up to the chosen ceiling, whether or not a test time limit caused them, and return to the minimum after a verdict of normal pace.
 4. Every verdict comes with the evidence that justifies it, and no report is evidence twice.
-5. The reports that got a task suspended are never learned as its normal pace.
-6. Regulation only delays background work: none is lost, and a task that's left alone is never suspended if its pace has been steady ever since it began to learn it.
+5. The reports that got a task suspended, by a test time limit or otherwise, are never learned as its normal pace.
+6. Regulation only delays background work: none is lost, and a task that's left alone is never suspended, however it mixes its kinds, if each has been steady at its own pace ever since the task began to learn it.
 7. The foreground time saved is the true difference between the same work with and without regulation.
-8. A pace is given up once it has earned `relearn_after` of pauses without nine normal verdicts in a row. Fewer never put that off, and nine always do, lucky or not, so a task's pauses have no bound in all.
-9. Stopping, saving and restarting never loses or adds to the pauses that count toward giving up a pace, and never makes a lucky test count for more.
-10. Under a drift limit, no verdict moves a pace that's kept further than its running time allows.
-11. One kind's reports are never evidence about another kind, and are never learned into its pace.
-12. One kind's good verdicts never keep another's stale pace from being given up.
-13. A task that's left alone, with each kind steady in that way at its own pace, is never suspended, however it mixes them.
-14. A test time limit never causes a pause until a test has run for that long, with more slow reports than normal ones.
-15. A pause that the limit causes is like any other: it doubles, it counts toward relearning, and its reports are never learned.
-16. A task that follows README.md's examples keeps its pauses, and discards a pace that it gave up, whether it finishes or is canceled.
-17. Every kind is forgotten at a caller's request only when the caller names no kind.
+8. A kind's pace is given up once it has earned `relearn_after` of pauses, including any that a test time limit caused, without nine normal verdicts in a row on that kind. Fewer, or another kind's, never put that off, and nine always do, lucky or not, so a task's pauses have no bound in all. Stopping, saving and restarting never loses or adds to either count.
+9. Under a drift limit, no verdict moves a pace that's kept further than its running time allows.
+10. One kind's reports are never evidence about another kind, and are never learned into its pace.
+11. A test time limit never causes a pause until a test has run for that long, with more slow reports than normal ones.
+12. A task that follows README.md's examples keeps its pauses, and discards a pace that it gave up, whether it finishes or is canceled.
+13. Every kind is forgotten at a caller's request only when the caller names no kind.
 
 ## Other rules
 - All the running time since the task's last report belongs to the kind that the next report names. A report with no work, or no running time, is merged into the next of its own kind, even across a suspension or relearning.
