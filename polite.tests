@@ -2,47 +2,10 @@ import bytes { Bytes }
 import codec
 import json { Json }
 import random
-
-// A regulated task and its clock.
-type Task { regulator: Regulator, now: MonotonicTime }
-
-fn new_task(rules: Policy = Policy {}) -> Task {
-  now = MonotonicTime.distant_past()
-  Task { regulator: Regulator.new(now, rules), now }
-}
-
-// Returns a task that has learned a pace of 10 ms for a unit.
-fn calibrated_task(rules: Policy = Policy {}) -> Task {
-  var task = new_task(rules)
-  for _ in 0..31 { expect task.work_for(10ms) is none }
-  task
-}
-
-fn Task.work_for(edit self, time: Duration, work: Size = 1) -> Verdict? {
-  @now += time
-  @regulator.report(work, @now)
-}
-
-fn Task.resume_after(edit self, wait: Duration) {
-  @now += wait
-  @regulator.resume(@now)
-}
-
-// Works until there's a verdict, and sits out any pause.
-fn Task.next_verdict(edit self, time_each: Duration) -> Verdict {
-  loop {
-    verdict = @work_for(time_each) else continue
-    if verdict.decision is :suspend(pause) { @resume_after(pause) }
-    return verdict
-  }
-}
-
-fn Task.decisions(edit self, count: Size, time_each: Duration) -> List<Decision> {
-  List.filled_by(count, _ => @next_verdict(time_each).decision)
-}
+import ./tests/task { Task, baseline_10ms, start }
 
 test "five slow reports suspend a task, and are its evidence" {
-  var task = calibrated_task()
+  var task = Task.calibrated()
   expect task.next_verdict(30ms) == Verdict {
     decision: :suspend(1s),
     evidence: Evidence {
@@ -59,26 +22,26 @@ test "five slow reports suspend a task, and are its evidence" {
 
 test "one slow report suspends nothing, however slow it is and whenever it comes" {
   limits: [Duration?; 3] = [none, 1us, 5s]
-  var task = new_task(Policy { slow_level: each(0.05, 0.499), test_time_limit: each(limits) })
+  var task = Task.new(Policy { slow_level: each(0.05, 0.499), test_time_limit: each(limits) })
   position = each(0..40)
   for index in 0..80 {
-    _ = task.work_for(if index == position { 1000h } else { 10ms })
+    _ = task.report(if index == position { 1000h } else { 10ms })
     expect task.regulator.suspended_until() is none
   }
 }
 
 test "a report is slow only if it's beyond the tolerance" {
   (tolerance_percent, slowest_normal) = each((20, 12ms), (1, 10_100us), (250, 35ms))
-  var task = calibrated_task(Policy { tolerance_percent })
+  var task = Task.calibrated(Policy { tolerance_percent })
   expect task.next_verdict(slowest_normal + 1us).decision == :suspend(1s)
   expect task.next_verdict(slowest_normal).decision == :normal
 }
 
 test "a verdict takes as many reports as its own level needs" {
   (level, needed) = each((0.499, 2), (0.25, 2), (0.249, 3), (0.001, 10), (1e-9, 30))
-  var crowded = calibrated_task(Policy { slow_level: level })
+  var crowded = Task.calibrated(Policy { slow_level: level })
   expect crowded.next_verdict(30ms).evidence.slow_reports == needed
-  var alone = calibrated_task(Policy { normal_level: level })
+  var alone = Task.calibrated(Policy { normal_level: level })
   expect alone.next_verdict(10ms).evidence.normal_reports == needed
 }
 
@@ -96,67 +59,67 @@ test "the default policy is the one in README.md" {
 }
 
 test "pauses double up to the ceiling, and a normal verdict takes them back to the minimum" {
-  var task = calibrated_task(Policy { min_pause: 3s, max_pause: 20s })
-  expect task.decisions(5, 30ms) == [3s, 6s, 12s, 20s, 20s].map(pause => Decision.suspend(pause))
-  expect task.decisions(1, 10ms) == [:normal]
-  expect task.decisions(2, 30ms) == [:suspend(3s), :suspend(6s)]
+  var task = Task.calibrated(Policy { min_pause: 3s, max_pause: 20s })
+  expect task.next_decisions(5, 30ms)
+    == [3s, 6s, 12s, 20s, 20s].map(pause => Decision.suspend(pause))
+  expect task.next_decisions(1, 10ms) == [:normal]
+  expect task.next_decisions(2, 30ms) == [:suspend(3s), :suspend(6s)]
 }
 
 test "an inconclusive test changes neither the next pause nor the pace" {
-  var task = calibrated_task()
+  var task = Task.calibrated()
   _ = task.next_verdict(30ms)
   for n in 0..31 {
-    expect task.work_for(if n % 2 == 0 { 30ms } else { 10ms }) is none
+    expect task.report(if n % 2 == 0 { 30ms } else { 10ms }) is none
   }
 
-  expect task.work_for(10ms)?.decision == :inconclusive
-  expect task.regulator.next_pause == 2s and task.regulator.baseline()?.pace == 10_000.0
+  expect task.report(10ms)?.decision == :inconclusive
+  expect task.regulator.next_pause == 2s and task.pace() == 10_000.0
 }
 
 test "contention isn't learned as the normal pace" {
-  var task = calibrated_task()
-  _ = task.decisions(100, 30ms)
-  expect task.regulator.baseline()?.pace == 10_000.0
+  var task = Task.calibrated()
+  _ = task.next_decisions(100, 30ms)
+  expect task.pace() == 10_000.0
 }
 
 test "the reports of a slow or inconclusive test aren't learned at a later normal verdict" {
   (odd_time, decision) = each((30ms, Decision.suspend(1s)), (10ms, Decision.inconclusive))
-  var task = calibrated_task(), verdict: Verdict? = none, count = 0
+  var task = Task.calibrated(), verdict: Verdict? = none, count = 0
   while verdict is none {
-    verdict = task.work_for(if count % 2 == 0 { 30ms } else { odd_time })
+    verdict = task.report(if count % 2 == 0 { 30ms } else { odd_time })
     count += 1
   }
 
   expect verdict?.decision == decision
   if decision is :suspend(pause) { task.resume_after(pause) }
   for _ in 0..12 {
-    expect task.decisions(1, 10ms) == [:normal]
+    expect task.next_decisions(1, 10ms) == [:normal]
     expect task.saved().pace == 10_000.0 and task.saved().scatter == 0.0
   }
 }
 
 test "neither a pause nor waking late from it counts as running time" {
-  var task = calibrated_task()
-  for _ in 0..5 { _ = task.work_for(30ms) }
+  var task = Task.calibrated()
+  for _ in 0..5 { _ = task.report(30ms) }
   task.resume_after(each(1s, 24h))
   verdict = task.next_verdict(10ms)
   expect verdict.evidence.slow_reports == 0 and verdict.evidence.running_time == 30ms
 }
 
 test "a suspension in the middle of a unit leaves out the wait, and keeps the time before it" {
-  var task = calibrated_task()
+  var task = Task.calibrated()
   task.now += 4ms
-  task.regulator.suspend(task.now)
-  task.resume_after(1h)
-  _ = task.work_for(6ms)
+  task.stop_for(1h)
+  _ = task.report(6ms)
   verdict = task.next_verdict(10ms)
   expect verdict.evidence.slow_reports == 0 and verdict.evidence.running_time == 30ms
 }
 
 test "reports with no work or no time are merged into the next" {
-  var task = calibrated_task()
+  var task = Task.calibrated()
   for (time, work) in [(9ms, 0), (1ms, 1), (0s, 3), (40ms, 1)] {
-    expect task.work_for(time, work) is none
+    expect task.report(time, work) is none
   }
 
   evidence = task.next_verdict(10ms).evidence
@@ -165,9 +128,9 @@ test "reports with no work or no time are merged into the next" {
 }
 
 test "calls out of order are refused, and change nothing" {
-  var task = calibrated_task()
+  var task = Task.calibrated()
   expect task.regulator.resume(task.now) fails :not_suspended
-  for _ in 0..5 { _ = task.work_for(30ms) }
+  for _ in 0..5 { _ = task.report(30ms) }
   task.regulator.suspend(task.now)
   before = task.regulator
   expect task.regulator.report(1, task.now + 2s) fails :suspended
@@ -179,84 +142,81 @@ test "calls out of order are refused, and change nothing" {
 }
 
 test "a task that has become slower for good is learned afresh, in the end" {
-  var task = calibrated_task(Policy { relearn_after: 7s })
-  expect task.decisions(4, 30ms) == [:suspend(1s), :suspend(2s), :suspend(4s), :normal]
-  expect task.regulator.baseline()?.pace == 30_000.0
+  var task = Task.calibrated(Policy { relearn_after: 7s })
+  expect task.next_decisions(4, 30ms) == [:suspend(1s), :suspend(2s), :suspend(4s), :normal]
+  expect task.pace() == 30_000.0
 }
 
 test "spells of contention with calm between them never add up to relearning" {
-  var task = calibrated_task(Policy { relearn_after: 7s })
+  var task = Task.calibrated(Policy { relearn_after: 7s })
   for _ in 0..10 {
-    expect task.decisions(2, 30ms) == [:suspend(1s), :suspend(2s)]
-    expect task.decisions(9, 10ms) == List.filled(9, Decision.normal)
+    expect task.next_decisions(2, 30ms) == [:suspend(1s), :suspend(2s)]
+    expect task.next_decisions(9, 10ms) == List.filled(9, Decision.normal)
   }
 
-  expect task.regulator.baseline()?.pace == 10_000.0
+  expect task.pace() == 10_000.0
 }
 
 test "fewer than nine normal verdicts in a row reset the pause, but don't put off relearning" {
-  var task = calibrated_task(Policy { relearn_after: 4s })
-  expect task.decisions(2, 30ms) == [:suspend(1s), :suspend(2s)]
-  expect task.decisions(each(1, 8), 10ms).all(decision => decision == :normal)
-  expect task.decisions(1, 30ms) == [:suspend(1s)]
+  var task = Task.calibrated(Policy { relearn_after: 4s })
+  expect task.next_decisions(2, 30ms) == [:suspend(1s), :suspend(2s)]
+  expect task.next_decisions(each(1, 8), 10ms).all(decision => decision == :normal)
+  expect task.next_decisions(1, 30ms) == [:suspend(1s)]
   expect task.regulator.baseline() is none
 }
 
 test "relearning can be turned off" {
-  var task = calibrated_task(Policy { relearn_after: none })
-  expect not task.decisions(1000, 30ms).has(:normal)
+  var task = Task.calibrated(Policy { relearn_after: none })
+  expect not task.next_decisions(1000, 30ms).has(:normal)
 }
 
 test "a hundred quick reports don't make the usual pace look like contention" {
-  var task = calibrated_task()
-  for _ in 0..100 { _ = task.work_for(5ms) }
-  expect task.decisions(200, 10ms).all(decision => decision == :normal)
+  var task = Task.calibrated()
+  for _ in 0..100 { _ = task.report(5ms) }
+  expect task.next_decisions(200, 10ms).all(decision => decision == :normal)
 }
 
 test "a task that starts on a busy machine yields after 200 reports on a quiet one" {
-  var task = new_task()
-  for _ in 0..100 { _ = task.work_for(20ms) }
-  for _ in 0..200 { _ = task.work_for(10ms) }
-  expect task.decisions(2, 20ms) == [:suspend(1s), :suspend(2s)]
+  var task = Task.new()
+  for _ in 0..100 { _ = task.report(20ms) }
+  for _ in 0..200 { _ = task.report(10ms) }
+  expect task.next_decisions(2, 20ms) == [:suspend(1s), :suspend(2s)]
 }
 
 test "a task can announce a new kind of work" {
-  var task = calibrated_task()
-  for _ in 0..4 { _ = task.work_for(30ms) }
+  var task = Task.calibrated()
+  for _ in 0..4 { _ = task.report(30ms) }
   task.regulator.relearn()
   verdict = task.next_verdict(30ms)
   expect verdict.decision == :normal and verdict.evidence.slow_reports == 0
 }
 
 test "the pauses before relearning don't count toward the next relearning" {
-  var task = calibrated_task(Policy { max_pause: 1s, relearn_after: 3s })
+  var task = Task.calibrated(Policy { max_pause: 1s, relearn_after: 3s })
   is_announced = each(false, true)
-  _ = task.decisions(if is_announced { 2 } else { 3 }, 30ms)
+  _ = task.next_decisions(if is_announced { 2 } else { 3 }, 30ms)
   if is_announced { task.regulator.relearn() }
 
   // No normal verdicts come between, since those could clear the count too.
-  for _ in 0..31 { expect task.work_for(30ms) is none }
+  for _ in 0..31 { expect task.report(30ms) is none }
   for _ in 0..3 {
-    expect task.regulator.baseline()?.pace == 30_000.0
-    expect task.decisions(1, 90ms) == [:suspend(1s)]
+    expect task.pace() == 30_000.0
+    expect task.next_decisions(1, 90ms) == [:suspend(1s)]
   }
 
   expect task.regulator.baseline() is none
 }
 
 test "a saved baseline finds contention that's there from the start" {
-  saved = calibrated_task().regulator.baseline() else panic("it's calibrated")
-  var task = new_task()
-  task.regulator = Regulator.with_baseline(task.now, saved)
-  expect task.decisions(1, 30ms) == [:suspend(1s)]
+  var task = Task.with_baseline(Task.calibrated().saved())
+  expect task.next_decisions(1, 30ms) == [:suspend(1s)]
 }
 
 test "a saved baseline keeps its scatter, and the caller's policy applies to it" {
   (tolerance_percent, slow_above) = each((10, 15_000.0), (80, 18_000.0))
   saved = Baseline { pace: 10_000.0, scatter: 0.5 }
   rules = Policy { tolerance_percent, normal_level: 0.3 }
-  var task = new_task()
-  task.regulator = Regulator.with_baseline(task.now, saved, rules)
+  var task = Task.with_baseline(saved, rules)
   expect task.regulator.baseline() == saved and task.regulator.policy == rules
   evidence = task.next_verdict(14ms).evidence
   expect evidence.normal_reports == 2 and evidence.slow_above == slow_above
@@ -265,10 +225,7 @@ test "a saved baseline keeps its scatter, and the caller's policy applies to it"
 test "a damaged baseline is refused" {
   bad = each(-1.0, F64.infinity(), 0.0 / 0.0)
   (pace, scatter) = each((bad, 0.0), (1.0, bad), (0.0, 0.0))
-  expect Regulator.with_baseline(new_task().now, Baseline {
-    pace,
-    scatter,
-  }) fails InvalidBaseline {}
+  expect Regulator.with_baseline(start, Baseline { pace, scatter }) fails InvalidBaseline {}
 }
 
 type Noise = even | log_normal | exponential
@@ -282,29 +239,24 @@ fn Noise.draw(self, edit rng: random.Rng) -> F64 {
   }
 }
 
-// Returns the percentage of 200 verdicts that suspend the task.
-fn Task.percent_suspended(edit self, median: Duration, noise: Noise, edit rng: random.Rng) -> Int {
-  var verdicts = 0, suspensions = 0
-  while verdicts < 200 {
+// Returns the percentage of the task's next 200 verdicts that suspend it.
+fn percent_suspended(edit task: Task, median: Duration, noise: Noise, edit rng: random.Rng) -> Int {
+  (verdicts_before, pauses_before) = (task.verdicts.size, task.pauses)
+  while task.verdicts.size < verdicts_before + 200 {
     time = Duration.from_float_seconds(median.float_seconds() * noise.draw(edit rng))
-    verdict = @work_for(time else panic("a draw is finite")) else continue
-    verdicts += 1
-    if verdict.decision is :suspend(pause) {
-      suspensions += 1
-      @resume_after(pause)
-    }
+    task.report_and_wait(time else panic("a draw is finite"))
   }
 
-  suspensions / 2
+  (task.pauses - pauses_before) / 2
 }
 
 test "an erratic task is seldom suspended when it's alone, and usually when it's crowded" {
   noise = each(Noise.all)
   var alone = 0, crowded = 0
   for seed in 0..50 {
-    var task = new_task(), rng = random.new(seed)
-    alone += task.percent_suspended(10ms, noise, edit rng)
-    crowded += task.percent_suspended(100ms, noise, edit rng)
+    var task = Task.new(), rng = random.new(seed)
+    alone += percent_suspended(edit task, 10ms, noise, edit rng)
+    crowded += percent_suspended(edit task, 100ms, noise, edit rng)
   }
 
   expect alone / 50 <= 2
@@ -314,18 +266,13 @@ test "an erratic task is seldom suspended when it's alone, and usually when it's
 // Returns the time that a task on an idle machine is paused for, as a percentage of the time that
 // it runs. Its noise is scaled down by `spread`.
 fn percent_lost_alone(noise: Noise, spread: F64, seed: Int) -> F64 {
-  var task = new_task(), rng = random.new(seed), ran = 0s, paused = 0s
-  while ran < 10m {
+  var task = Task.new(), rng = random.new(seed)
+  while task.ran < 10m {
     seconds = 0.01 * (1.0 + (noise.draw(edit rng) - 1.0) * spread)
-    time = Duration.from_float_seconds(seconds) else panic("a draw is finite")
-    ran += time
-    if task.work_for(time)?.decision is some(:suspend(pause)) {
-      paused += pause
-      task.resume_after(pause)
-    }
+    task.report_and_wait(Duration.from_float_seconds(seconds) else panic("a draw is finite"))
   }
 
-  100.0 * paused.float_seconds() / ran.float_seconds()
+  100.0 * task.paused.float_seconds() / task.ran.float_seconds()
 }
 
 // A pause is far longer than a test, so a few wrong verdicts can cost a lot of time. Noise with a
@@ -341,39 +288,33 @@ test "a typical task that's alone loses little time, however erratic it is" {
 // At this level a test takes 30 reports, which are all learned at once. A pace of 10/3 ms doesn't
 // fit the F32 that it's first kept in, so there's a small error for them to correct.
 test "a steady task isn't suspended when its tests are long" {
-  var task = new_task(Policy { normal_level: 1e-9 })
+  var task = Task.new(Policy { normal_level: 1e-9 })
   for _ in 0..2000 {
-    _ = task.work_for(10ms, 3)
+    _ = task.report(10ms, 3)
     expect task.regulator.suspended_until() is none
   }
 }
 
-// Makes reports that each take up to `jitter` more or less than `usual`, as a fraction of it, and
-// returns the total of the pauses that they earn.
-fn Task.time_paused(
-  edit self,
-  reports: Size,
+// Each unit takes up to `jitter` more or less than `usual`, as a fraction of it.
+fn work_with_jitter(
+  edit task: Task,
+  units: Size,
   usual: Duration,
   jitter: F64,
   edit rng: random.Rng,
-) -> Duration {
+) {
   spread = (F64(usual.micros()) * jitter).to_int() else panic("the jitter is finite")
-  var paused = 0s
-  for _ in 0..reports {
-    if @work_for(usual + rng.between(-spread, spread) * 1us)?.decision is some(:suspend(pause)) {
-      paused += pause
-      @resume_after(pause)
-    }
+  for _ in 0..units {
+    task.report_and_wait(usual + rng.between(-spread, spread) * 1us)
   }
-
-  paused
 }
 
 // About one report in five is still within the tolerance, so now and then three come together.
 test "a task that has become slower for good is learned afresh, though some tests pass by luck" {
-  var task = calibrated_task(), rng = random.new(1)
-  expect task.time_paused(20_000, 13_600us, 0.2, edit rng) < 8h + 2m
-  expect task.regulator.baseline()?.pace is some(pace) and 12_000.0 < pace < 15_000.0
+  var task = Task.calibrated(), rng = random.new(1)
+  work_with_jitter(edit task, 20_000, 13_600us, 0.2, edit rng)
+  expect task.paused < 8h + 2m
+  expect task.pace() is some(pace) and 12_000.0 < pace < 15_000.0
 }
 
 type Misfit = work_became_slower | quick_spell_ended | saved_baseline_is_stale
@@ -384,52 +325,43 @@ type Misfit = work_became_slower | quick_spell_ended | saved_baseline_is_stale
 test "a pace that no longer fits costs a task little more than `relearn_after`" {
   jitter = each(0.0, 0.1, 0.2, 0.5, 1.0)
   percent = each(110, 125, 140, 170, 200, 300, 400)
-  var task = new_task(), rng = random.new(percent)
+  var task = Task.new(), rng = random.new(percent)
   usual = 10ms * percent / 100
   match each(Misfit.all) {
-    :work_became_slower => _ = task.time_paused(500, 10ms, jitter, edit rng)
+    :work_became_slower => work_with_jitter(edit task, 500, 10ms, jitter, edit rng)
     :quick_spell_ended => {
-      _ = task.time_paused(500, usual, jitter, edit rng)
-      _ = task.time_paused(500, 10ms, jitter, edit rng)
+      work_with_jitter(edit task, 500, usual, jitter, edit rng)
+      work_with_jitter(edit task, 500, 10ms, jitter, edit rng)
     }
-    :saved_baseline_is_stale =>
-      task.regulator = Regulator.with_baseline(task.now, Baseline { pace: 10_000.0, scatter: 0.0 })
+    :saved_baseline_is_stale => task = Task.from_10ms()
   }
 
-  expect task.time_paused(20_000, usual, jitter, edit rng) < 9h
+  paused_before = task.paused
+  work_with_jitter(edit task, 20_000, usual, jitter, edit rng)
+  expect task.paused - paused_before < 9h
 }
 
 // Works at 20 ms a unit, and returns the pauses. The night may end during the last of them.
-fn Task.work_a_night(edit self) -> List<Duration> {
-  morning = @now + 6h
+fn work_a_night(edit task: Task) -> List<Duration> {
+  morning = task.now + 6h
   var pauses = List<Duration>()
-  while @now < morning {
-    :suspend(pause) = (@work_for(20ms) else continue).decision else continue
+  while task.now < morning {
+    :suspend(pause) = (task.report(20ms) else continue).decision else continue
     pauses.push(pause)
-    if @now + pause >= morning { break }
-    @resume_after(pause)
+    if task.now + pause >= morning { break }
+    task.resume_after(pause)
   }
 
   pauses
 }
 
-fn restored_task(
-  saved: Baseline = Baseline { pace: 10_000.0, scatter: 0.0 },
-  rules: Policy = Policy {},
-) -> Task {
-  now = MonotonicTime.distant_past()
-  Task { regulator: Regulator.with_baseline(now, saved, rules), now }
-}
-
-fn Task.saved(self) -> Baseline { @regulator.baseline() else panic("there's nothing to save") }
-
 test "a nightly job whose work has become slower gives up its pace on the second night" {
-  var first = restored_task()
-  expect first.work_a_night().size == 342 and first.regulator.suspended_until() is not none
+  var first = Task.from_10ms()
+  expect work_a_night(edit first).size == 342 and first.regulator.suspended_until() is not none
   expect first.saved().paused == 21_567s
 
-  var second = restored_task(first.saved())
-  pauses = second.work_a_night()
+  var second = Task.with_baseline(first.saved())
+  pauses = work_a_night(edit second)
   expect pauses.size == 119 and pauses[..2] == [1s, 2s]
   expect second.saved().pace == 20_000.0
 }
@@ -438,38 +370,38 @@ const impatient = Policy { relearn_after: 4s }
 
 // Returns a run that has earned pauses of 1 s and 2 s, and then this many normal verdicts.
 fn doubtful_task(normal_verdicts: Size) -> Task {
-  var task = restored_task(rules: impatient)
-  expect task.decisions(2, 30ms) == [:suspend(1s), :suspend(2s)]
-  expect task.decisions(normal_verdicts, 10ms).all(decision => decision == :normal)
+  var task = Task.from_10ms(impatient)
+  expect task.next_decisions(2, 30ms) == [:suspend(1s), :suspend(2s)]
+  expect task.next_decisions(normal_verdicts, 10ms).all(decision => decision == :normal)
   task
 }
 
 test "it takes nine normal verdicts in a row to keep a pace, whichever runs they fall in" {
   (before, after, is_kept) = each((0, 8, false), (0, 9, true), (5, 3, false), (5, 4, true))
-  var task = restored_task(doubtful_task(before).saved(), impatient)
-  expect task.decisions(after, 10ms).all(decision => decision == :normal)
-  expect task.decisions(1, 30ms) == [:suspend(1s)]
+  var task = Task.with_baseline(doubtful_task(before).saved(), impatient)
+  expect task.next_decisions(after, 10ms).all(decision => decision == :normal)
+  expect task.next_decisions(1, 30ms) == [:suspend(1s)]
   expect (task.regulator.baseline() is not none) == is_kept
 }
 
 test "a run that starts beyond its own limit gives up the pace at its first pause" {
-  var task = restored_task(doubtful_task(0).saved(), Policy { relearn_after: 2s })
+  var task = Task.with_baseline(doubtful_task(0).saved(), Policy { relearn_after: 2s })
   expect task.saved().pace == 10_000.0 and task.saved().paused == 3s
-  _ = task.decisions(each(0, 8), 10ms)
-  expect task.decisions(1, 30ms) == [:suspend(1s)] and task.regulator.baseline() is none
+  _ = task.next_decisions(each(0, 8), 10ms)
+  expect task.next_decisions(1, 30ms) == [:suspend(1s)] and task.regulator.baseline() is none
 }
 
 test "a run that starts from a pace and scatter alone counts from zero" {
   Baseline { pace, scatter, .. } = doubtful_task(0).saved()
-  var task = restored_task(Baseline { pace, scatter }, Policy { relearn_after: 2s })
-  expect task.decisions(1, 30ms) == [:suspend(1s)] and task.regulator.baseline() is not none
-  expect task.decisions(1, 30ms) == [:suspend(2s)] and task.regulator.baseline() is none
+  var task = Task.with_baseline(Baseline { pace, scatter }, Policy { relearn_after: 2s })
+  expect task.next_decisions(1, 30ms) == [:suspend(1s)] and task.regulator.baseline() is not none
+  expect task.next_decisions(1, 30ms) == [:suspend(2s)] and task.regulator.baseline() is none
 }
 
 test "counts that no run could have saved are refused" {
   (paused, normal_in_a_row) = each((-1s, 0), (-1us, 9), (0s, -1), (0s, 10), (1us, 9))
-  stored = Baseline { pace: 10_000.0, scatter: 0.0, paused, normal_in_a_row }
-  expect restored_task(stored) fails InvalidBaseline {}
+  stored = Baseline { ..baseline_10ms, paused, normal_in_a_row }
+  expect Task.with_baseline(stored) fails InvalidBaseline {}
 }
 
 data Stored { baseline: Baseline }
@@ -499,33 +431,32 @@ test "a drift limit cuts a larger move of the pace, and leaves a smaller one and
   ]
 
   (drift_limit, time_each, pace, scatter) = each(cases)
-  var task = restored_task(rules: Policy { drift_limit })
-  expect task.decisions(1, time_each) == [:normal]
+  var task = Task.from_10ms(Policy { drift_limit })
+  expect task.next_decisions(1, time_each) == [:normal]
   expect task.saved() == Baseline { pace, scatter }
 }
 
 test "neither waiting nor an unused allowance lets the pace drift further" {
-  var task = restored_task(rules: Policy { drift_limit: 1 })
-  _ = task.decisions(100, 10ms)
-  task.regulator.suspend(task.now)
-  task.resume_after(1h)
-  expect task.decisions(1, 5ms) == [:normal] and task.saved().pace == 9998.5
+  var task = Task.from_10ms(Policy { drift_limit: 1 })
+  _ = task.next_decisions(100, 10ms)
+  task.stop_for(1h)
+  expect task.next_decisions(1, 5ms) == [:normal] and task.saved().pace == 9998.5
 }
 
 test "a pace that's held still is still learned at first, and learned afresh" {
-  var task = calibrated_task(Policy { drift_limit: 0, relearn_after: 3s })
+  var task = Task.calibrated(Policy { drift_limit: 0, relearn_after: 3s })
   expect task.saved().pace == 10_000.0
-  expect task.decisions(3, 30ms) == [:suspend(1s), :suspend(2s), :normal]
+  expect task.next_decisions(3, 30ms) == [:suspend(1s), :suspend(2s), :normal]
   expect task.saved().pace == 30_000.0
 }
 
 // Returns how long a new task takes for 30,000 reports of 10 ms, a quick spell, and 29,000 more.
 fn time_with_quick_spell(rules: Policy, spell: Duration, time_each: Duration) -> Duration {
-  var task = new_task(rules), rng = random.new(0)
-  _ = task.time_paused(30_000, 10ms, 0.0, edit rng)
-  _ = task.time_paused(Size(spell / time_each), time_each, 0.0, edit rng)
-  _ = task.time_paused(29_000, 10ms, 0.0, edit rng)
-  task.now - MonotonicTime.distant_past()
+  var task = Task.new(rules)
+  task.work(30_000, 10ms)
+  task.work(Size(spell / time_each), time_each)
+  task.work(29_000, 10ms)
+  task.now - start
 }
 
 test "a second of cached documents costs 8 hours, unless there's a drift limit" {
@@ -543,8 +474,8 @@ test "a quick spell is withstood for as long as README.md says" {
 
 test "under a drift limit of 1, a start at half speed takes 48 quiet seconds to correct" {
   (quiet, decision) = each((47s, Decision.normal), (48s, Decision.suspend(1s)))
-  var task = new_task(Policy { drift_limit: 1 })
-  for _ in 0..100 { _ = task.work_for(20ms) }
-  _ = task.decisions(Size(quiet / 30ms), 10ms)
-  expect task.decisions(1, 20ms) == [decision]
+  var task = Task.new(Policy { drift_limit: 1 })
+  for _ in 0..100 { _ = task.report(20ms) }
+  _ = task.next_decisions(Size(quiet / 30ms), 10ms)
+  expect task.next_decisions(1, 20ms) == [decision]
 }
