@@ -1,4 +1,5 @@
 import ./polite { Baseline }
+import ./tests/task { baseline_10ms }
 
 fn timings_of(foreground: Job, background: Job) -> Timings {
   run_unregulated(Workload { foreground: [foreground], background: [background] })
@@ -183,12 +184,7 @@ const scan = Phase { units: 500, disk: 10ms }
 const merge = Phase { units: 500, disk: 20ms, kind: 1 }
 const rebuild = Job { phases: [scan, merge], rounds: 10 }
 
-const usual: Baselines = [
-  Baseline { pace: 10_000.0, scatter: 0.0 },
-  Baseline { pace: 20_000.0, scatter: 0.0 },
-  none,
-  none,
-]
+const usual: Baselines = [baseline_10ms, Baseline { pace: 20_000.0, scatter: 0.0 }, none, none]
 
 const unlearned: Baselines = [none, none, none, none]
 

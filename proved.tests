@@ -1,11 +1,9 @@
 // A law that's only claimed when its calls succeed would hold if they were all refused. These tests
 // show that ordinary histories get through.
-import ./polite { Baseline }
+import ./tests/task { baseline_10ms, start }
 
-const start = MonotonicTime.distant_past()
-
-fn calibrated() -> Regulator {
-  Regulator.with_baseline(start, Baseline { pace: 10_000.0, scatter: 0.0 })
+fn from_10ms(rules: Policy = Policy {}) -> Regulator {
+  Regulator.with_baseline(start, baseline_10ms, rules)
 }
 
 // Three pauses, a suspension of the task's own, and then enough normal verdicts to learn from.
@@ -18,12 +16,11 @@ fn eventful_future() -> List<SharedStint> {
 }
 
 test "the law about suspensions covers a history with several" {
-  expect suspensions_never_change_a_verdict(calibrated(), start, eventful_future()) succeeds
+  expect suspensions_never_change_a_verdict(from_10ms(), start, eventful_future()) succeeds
 }
 
 test "the laws cover pauses that a test time limit causes" {
-  usual = Baseline { pace: 10_000.0, scatter: 0.0 }
-  regulator = Regulator.with_baseline(start, usual, Policy { test_time_limit: 50ms })
+  regulator = from_10ms(Policy { test_time_limit: 50ms })
   expect suspensions_never_change_a_verdict(regulator, start, eventful_future()) succeeds
 
   // Neither has the five reports that a pause would need with no limit.
@@ -33,8 +30,7 @@ test "the laws cover pauses that a test time limit causes" {
 }
 
 test "the laws cover histories that mix kinds" {
-  usual = Baseline { pace: 10_000.0, scatter: 0.0 }
-  regulator = Regulator.with_baselines(start, [usual, usual, none, none])
+  regulator = Regulator.with_baselines(start, [baseline_10ms, baseline_10ms, none, none])
   var future = eventful_future()
   for n, edit shared in future { shared.stint.kind = n % 3 }
   expect suspensions_never_change_a_verdict(regulator, start, future) succeeds
@@ -61,7 +57,7 @@ test "the law about rejected reports covers slow tests and inconclusive ones" {
   first = alternating(20ms, odd_time)
   second = alternating(1h, odd_time)
   expect rejected_reports_are_never_learned(
-    calibrated(),
+    from_10ms(),
     0,
     first,
     second,

@@ -1,72 +1,29 @@
 // A task that does several kinds of work. Each report is of one unit, unless it says otherwise.
 import bytes { Bytes }
 import json { Json }
-import polite { Baseline, Baselines, Decision, InvalidBaseline, Kind, Policy, Regulator, Verdict }
+import polite { Baseline, Baselines, InvalidBaseline, Kind, Policy, Regulator }
 import sim
 import tasks
-
-const start = MonotonicTime.distant_past()
+import ./task { Task, baseline_10ms, start }
 
 // Kind 0 is scanning, and kind 1 is merging.
-const scanning = Baseline { pace: 10_000.0, scatter: 0.0 }
+const scanning = baseline_10ms
 const merging = Baseline { pace: 20_000.0, scatter: 0.0 }
 
-// A regulated task that sits out each pause. Its verdicts are listed by the number of the report
-// that earned them, from 1.
-type Task {
-  regulator: Regulator,
-  now: MonotonicTime = start,
-  reports: Int = 0,
-  verdicts: List<(Int, Verdict)> = [],
-}
-
-fn new_task(rules: Policy = Policy {}) -> Task { Task { regulator: Regulator.new(start, rules) } }
-
-fn restored_task(saved: Baselines, rules: Policy = Policy {}) -> Task {
-  Task { regulator: Regulator.with_baselines(start, saved, rules) }
-}
-
 fn usual_task(rules: Policy = Policy {}) -> Task {
-  restored_task([scanning, merging, none, none], rules)
-}
-
-fn Task.report(edit self, kind: Kind, time: Duration, work: Size = 1) {
-  @now += time
-  @reports += 1
-  verdict = @regulator.report(work, @now, kind) else return
-  @verdicts.push((@reports, verdict))
-  if verdict.decision is :suspend(pause) {
-    @now += pause
-    @regulator.resume(@now)
-  }
-}
-
-fn Task.repeat(edit self, count: Size, kind: Kind, time_each: Duration) {
-  for _ in 0..count { @report(kind, time_each) }
+  Task.with_baselines([scanning, merging, none, none], rules)
 }
 
 // Makes this many reports in all, beginning with a scan.
-fn Task.alternate(edit self, count: Size, scan: Duration, merge: Duration) {
-  for n in 0..count {
-    if n % 2 == 0 { @report(0, scan) } else { @report(1, merge) }
-  }
+fn alternate(edit task: Task, count: Size, scan: Duration, merge: Duration) {
+  for n in 0..count { task.report_and_wait([scan, merge][n % 2], kind: n % 2) }
 }
-
-fn Task.decisions(self) -> List<(Int, Kind, Decision)> {
-  @verdicts.map(((number, verdict)) => (number, verdict.evidence.kind, verdict.decision))
-}
-
-fn Task.is_never_paused(self) -> Bool {
-  @verdicts.all(((_, verdict)) => verdict.decision is not :suspend(_))
-}
-
-fn Task.saved(self) -> Baselines { @regulator.baselines() }
 
 fn rebuild(switches_after: Size, merge_kind: Kind) -> Task {
-  var task = new_task()
+  var task = Task.new()
   for _ in 0..30_000 / switches_after {
-    task.repeat(switches_after, 0, 10ms)
-    task.repeat(switches_after, merge_kind, 20ms)
+    task.work(switches_after, 10ms, kind: 0)
+    task.work(switches_after, 20ms, kind: merge_kind)
   }
 
   task
@@ -74,8 +31,8 @@ fn rebuild(switches_after: Size, merge_kind: Kind) -> Task {
 
 test "a rebuild that names its kinds is never paused, however often it switches" {
   task = rebuild(each(30_000, 500, 1), merge_kind: 1)
-  expect task.is_never_paused() and task.now - start == 900s
-  expect task.saved() == [scanning, merging, none, none]
+  expect task.pauses == 0 and task.now - start == 900s
+  expect task.regulator.baselines() == [scanning, merging, none, none]
 }
 
 test "a rebuild that names no kinds takes its merges for contention" {
@@ -88,64 +45,62 @@ test "the kinds are 0 to 3" {
 
 test "crowded kinds share one doubling pause, and each is charged with those that it earned" {
   var task = usual_task()
-  task.alternate(27, 30ms, 60ms)
-  expect task.decisions() == [(9, 0, :suspend(1s)), (18, 1, :suspend(2s)), (27, 0, :suspend(4s))]
-  expect task.saved().map(baseline => baseline?.paused) == [5s, 2s, none, none]
+  alternate(edit task, 27, 30ms, 60ms)
+  expect task.history() == [(9, 0, :suspend(1s)), (18, 1, :suspend(2s)), (27, 0, :suspend(4s))]
+  expect task.regulator.baselines().map(baseline => baseline?.paused) == [5s, 2s, none, none]
 }
 
 test "a suspension discards another kind's reports on trial, and holds nothing against it" {
   var task = usual_task()
-  task.repeat(4, 1, 60ms)
-  task.repeat(5, 0, 30ms)
+  task.work(4, 60ms, kind: 1)
+  task.work(5, 30ms, kind: 0)
   expect task.regulator.baseline(1) == Baseline { ..merging, normal_in_a_row: 9 }
-  task.repeat(5, 1, 60ms)
-  expect task.decisions() == [(9, 0, :suspend(1s)), (14, 1, :suspend(2s))]
+  task.work(5, 60ms, kind: 1)
+  expect task.history() == [(9, 0, :suspend(1s)), (14, 1, :suspend(2s))]
 }
 
 test "the reports that a suspension discards aren't learned at a later normal verdict" {
   var task = usual_task()
-  task.repeat(2, 1, each(60ms, 5ms))
-  task.repeat(5, 0, 30ms)
-  task.repeat(3, 1, 20ms)
-  expect task.decisions() == [(7, 0, :suspend(1s)), (10, 1, :normal)]
+  task.work(2, each(60ms, 5ms), kind: 1)
+  task.work(5, 30ms, kind: 0)
+  task.work(3, 20ms, kind: 1)
+  expect task.history() == [(7, 0, :suspend(1s)), (10, 1, :normal)]
   expect task.regulator.baseline(1) == merging
 }
 
 test "a suspension leaves another kind's first reports, and one that waits to be merged" {
   var task = usual_task()
-  task.repeat(30, 2, 7ms)
-  task.report(1, 15ms, work: 0)
-  task.repeat(5, 0, 30ms)
-  task.report(2, 7ms)
-  expect task.regulator.baseline(2)?.pace == 7000.0
+  task.work(30, 7ms, kind: 2)
+  task.report_and_wait(15ms, work: 0, kind: 1)
+  task.work(5, 30ms, kind: 0)
+  task.report_and_wait(7ms, kind: 2)
+  expect task.pace(2) == 7000.0
 
-  task.report(1, 5ms)
-  task.repeat(2, 1, 20ms)
-  expect task.decisions() == [(36, 0, :suspend(1s)), (40, 1, :normal)]
-  expect task.verdicts[1].1.evidence.running_time == 60ms
+  task.report_and_wait(5ms, kind: 1)
+  task.work(2, 20ms, kind: 1)
+  expect task.history() == [(36, 0, :suspend(1s)), (40, 1, :normal)]
+  expect task.evidence()[1].running_time == 60ms
 }
 
 test "neither an inconclusive verdict nor a task's own stop discards a kind's reports" {
   var task = usual_task()
-  task.repeat(4, 1, 60ms)
+  task.work(4, 60ms, kind: 1)
   for n in 0..32 {
-    task.report(0, if n % 2 == 0 { 30ms } else { 10ms })
+    task.report_and_wait(if n % 2 == 0 { 30ms } else { 10ms }, kind: 0)
   }
 
-  task.regulator.suspend(task.now)
-  task.now += 1h
-  task.regulator.resume(task.now)
-  task.report(1, 60ms)
-  expect task.decisions() == [(36, 0, :inconclusive), (37, 1, :suspend(1s))]
+  task.stop_for(1h)
+  task.report_and_wait(60ms, kind: 1)
+  expect task.history() == [(36, 0, :inconclusive), (37, 1, :suspend(1s))]
 }
 
 test "a normal verdict on one kind leaves another's reports on trial" {
   var task = usual_task()
-  task.repeat(4, 1, 60ms)
-  task.repeat(3, 0, 10ms)
-  task.report(1, 60ms)
-  expect task.decisions() == [(7, 0, :normal), (8, 1, :suspend(1s))]
-  evidence = task.verdicts[1].1.evidence
+  task.work(4, 60ms, kind: 1)
+  task.work(3, 10ms, kind: 0)
+  task.report_and_wait(60ms, kind: 1)
+  expect task.history() == [(7, 0, :normal), (8, 1, :suspend(1s))]
+  evidence = task.evidence()[1]
   expect evidence.slow_reports == 5 and evidence.normal_reports == 0
   expect evidence.running_time == 300ms
 }
@@ -153,20 +108,20 @@ test "a normal verdict on one kind leaves another's reports on trial" {
 test "a report with no work is merged into the next of its own kind" {
   var task = usual_task()
   for _ in 0..3 {
-    task.report(1, 15ms, work: 0)
-    task.report(0, 10ms)
-    task.report(1, 5ms)
+    task.report_and_wait(15ms, work: 0, kind: 1)
+    task.report_and_wait(10ms, kind: 0)
+    task.report_and_wait(5ms, kind: 1)
   }
 
-  expect task.decisions() == [(8, 0, :normal), (9, 1, :normal)]
-  expect task.verdicts.map(((_, verdict)) => verdict.evidence.running_time) == [30ms, 60ms]
+  expect task.history() == [(8, 0, :normal), (9, 1, :normal)]
+  expect task.evidence().map(seen => seen.running_time) == [30ms, 60ms]
 }
 
 test "a stale pace is given up despite another kind's normal verdicts, and is learned next run" {
   rules = Policy { relearn_after: 4s }
   var first = usual_task(rules)
-  first.alternate(39, 30ms, 20ms)
-  expect first.decisions() == [
+  alternate(edit first, 39, 30ms, 20ms)
+  expect first.history() == [
     (6, 1, :normal),
     (9, 0, :suspend(1s)),
     (14, 1, :normal),
@@ -177,35 +132,35 @@ test "a stale pace is given up despite another kind's normal verdicts, and is le
     (39, 0, :suspend(1s)),
   ]
 
-  expect first.saved() == [none, merging, none, none]
+  expect first.regulator.baselines() == [none, merging, none, none]
 
-  var second = restored_task(first.saved(), rules)
-  second.alternate(60, 30ms, 20ms)
-  expect second.decisions()[0] == (6, 1, :normal) and second.regulator.baseline(0) is none
-  second.report(0, 30ms)
-  expect second.regulator.baseline(0)?.pace == 30_000.0
-  second.alternate(1000, 30ms, 20ms)
-  expect second.is_never_paused()
+  var second = Task.with_baselines(first.regulator.baselines(), rules)
+  alternate(edit second, 60, 30ms, 20ms)
+  expect second.history()[0] == (6, 1, :normal) and second.regulator.baseline(0) is none
+  second.report_and_wait(30ms, kind: 0)
+  expect second.pace(0) == 30_000.0
+  alternate(edit second, 1000, 30ms, 20ms)
+  expect second.pauses == 0
 }
 
 test "a pace that's past the limit isn't given up for a pause that another kind earned" {
   doubted = Baseline { ..merging, paused: 9h, normal_in_a_row: 3 }
-  var task = restored_task([scanning, doubted, none, none])
-  task.repeat(5, 0, 30ms)
-  expect task.decisions() == [(5, 0, :suspend(1s))] and task.regulator.baseline(1) == doubted
+  var task = Task.with_baselines([scanning, doubted, none, none])
+  task.work(5, 30ms, kind: 0)
+  expect task.history() == [(5, 0, :suspend(1s))] and task.regulator.baseline(1) == doubted
 }
 
 test "relearning one kind leaves the others' paces and reports, and relearning all leaves none" {
   var task = usual_task()
-  task.alternate(8, 30ms, 60ms)
+  alternate(edit task, 8, 30ms, 60ms)
   task.regulator.relearn(0)
-  expect task.saved() == [none, merging, none, none]
-  task.alternate(2, 30ms, 60ms)
-  expect task.decisions() == [(10, 1, :suspend(1s))]
+  expect task.regulator.baselines() == [none, merging, none, none]
+  alternate(edit task, 2, 30ms, 60ms)
+  expect task.history() == [(10, 1, :suspend(1s))]
 
-  task = restored_task([scanning, merging, scanning, merging])
+  task = Task.with_baselines([scanning, merging, scanning, merging])
   task.regulator.relearn()
-  expect task.saved() == [none, none, none, none]
+  expect task.regulator.baselines() == [none, none, none, none]
 }
 
 // Returns the baselines that are left of four, or none if relearning this number panics.
@@ -230,15 +185,15 @@ test "relearning a number forgets just that kind, or panics if there's no such k
 }
 
 test "a kind that a check found can be relearned" {
-  var task = restored_task([scanning; 4])
+  var task = Task.with_baselines([scanning; 4])
   if Kind.of(2) is some(kind) { task.regulator.relearn(kind) }
-  expect task.saved() == [scanning, scanning, none, scanning]
+  expect task.regulator.baselines() == [scanning, scanning, none, scanning]
 }
 
 test "one invalid baseline refuses the start, whichever kind's it is" {
   var saved: Baselines = [scanning, merging, none, none]
   saved[each(0..4)] = each(Baseline { ..merging, pace: 0.0 }, Baseline { ..merging, paused: 1s })
-  expect restored_task(saved) fails InvalidBaseline {}
+  expect Task.with_baselines(saved) fails InvalidBaseline {}
 }
 
 test "a baseline that's given or taken with no kind is kind 0's" {
@@ -256,15 +211,15 @@ test "a caller can store all the baselines as JSON or bytes" {
 }
 
 test "a kind that's first met on a busy machine learns the crowded pace, whatever the others see" {
-  var task = restored_task([scanning, none, none, none])
-  task.alternate(62, 30ms, 60ms)
-  expect not task.is_never_paused() and task.regulator.baseline(1)?.pace == 60_000.0
+  var task = Task.with_baselines([scanning, none, none, none])
+  alternate(edit task, 62, 30ms, 60ms)
+  expect task.pauses > 0 and task.pace(1) == 60_000.0
 }
 
 test "an uncrowded kind that's mixed in with a crowded one keeps the pauses short" {
   var task = usual_task()
-  task.alternate(1000, 30ms, 20ms)
-  pauses = task.decisions().filter(((_, _, decision)) => decision != :normal)
+  alternate(edit task, 1000, 30ms, 20ms)
+  pauses = task.history().filter(((_, _, decision)) => decision != :normal)
   expect pauses.size == 100 and pauses.all(((_, _, decision)) => decision == :suspend(1s))
 }
 
@@ -272,9 +227,9 @@ test "kinds that are each steady are never paused, however they're mixed" (
   micros: [u16; 4],
   stints: List<(Kind, u8)>,
 ) {
-  var task = new_task(Policy { tolerance_percent: 1, slow_level: 0.499 })
-  for (kind, count) in stints { task.repeat(count, kind, Int(micros[kind]) * 1us) }
-  expect task.is_never_paused()
+  var task = Task.new(Policy { tolerance_percent: 1, slow_level: 0.499 })
+  for (kind, count) in stints { task.work(count, Int(micros[kind]) * 1us, kind) }
+  expect task.pauses == 0
 }
 
 // A Box asks the heap for the record's true size, which `bytes.memory_size` only estimates.

@@ -1,64 +1,33 @@
 // The figures and the remedies that README.md gives under "Three costly limits".
-import polite { Baseline, Decision, Kind, Pace, PercentPerSecond, Policy, Regulator, Verdict }
+import polite { Decision, PercentPerSecond, Policy, Verdict }
 import polite/kernel { Job, Workload }
-
-const start = MonotonicTime.distant_past()
-
-// A task that sits out each pause.
-type Task {
-  regulator: Regulator,
-  now: MonotonicTime = start,
-  ran: Duration = 0s,
-  paused: Duration = 0s,
-  pauses: Int = 0,
-}
-
-fn new_task(rules: Policy = Policy {}) -> Task { Task { regulator: Regulator.new(start, rules) } }
-
-fn task_from_10ms(rules: Policy = Policy {}) -> Task {
-  usual = Baseline { pace: 10_000.0, scatter: 0.0 }
-  Task { regulator: Regulator.with_baseline(start, usual, rules) }
-}
-
-fn Task.report(edit self, time: Duration, work: Size = 1, kind: Kind = 0) -> Verdict? {
-  @now += time
-  @ran += time
-  verdict = try @regulator.report(work, @now, kind)
-  if verdict.decision is :suspend(pause) {
-    @now += pause
-    @paused += pause
-    @pauses += 1
-    @regulator.resume(@now)
-  }
-
-  verdict
-}
-
-fn Task.work(edit self, units: Size, time_each: Duration, kind: Kind = 0) {
-  for _ in 0..units { _ = @report(time_each, kind: kind) }
-}
+import ./task { Task }
 
 // Each round is 30 quick units, and then some slow ones.
-fn Task.repeat(edit self, rounds: Size, quick: Duration, slow: Duration, slow_units: Size = 10) {
+fn work_rounds(
+  edit task: Task,
+  rounds: Size,
+  quick: Duration,
+  slow: Duration,
+  slow_units: Size = 10,
+) {
   for _ in 0..rounds {
-    @work(30, quick)
-    @work(slow_units, slow)
+    task.work(30, quick)
+    task.work(slow_units, slow)
   }
 }
 
-fn Task.pace(self) -> Pace? { @regulator.baseline()?.pace }
-
 test "runs of cached and uncached documents are paused in every round, and never relearned" {
-  var task = new_task()
-  task.repeat(30_000, 1ms, 10ms)
+  var task = Task.new()
+  work_rounds(edit task, 30_000, 1ms, 10ms)
   expect task.pauses == 30_000 and task.paused == 30_000s and task.ran == 3900s
   expect task.pace() == 1000.0
 }
 
 test "they're never paused if each report covers a round, or if they're of different kinds" {
-  var batched = new_task(), named = new_task()
+  var batched = Task.new(), named = Task.new()
   for _ in 0..30_000 {
-    _ = batched.report(130ms, work: 40)
+    batched.report_and_wait(130ms, work: 40)
     named.work(30, 1ms, kind: 0)
     named.work(10, 10ms, kind: 1)
   }
@@ -69,14 +38,14 @@ test "they're never paused if each report covers a round, or if they're of diffe
 test "a pace that's a little too quick costs pauses without end, unless it may drift" {
   cases: [(PercentPerSecond?, Duration); 3] = [(0, 60_000s), (1, 351s), (none, 15s)]
   (drift_limit, paused) = each(cases)
-  var task = task_from_10ms(Policy { drift_limit })
-  task.repeat(20_000, 11ms, 13ms)
+  var task = Task.from_10ms(Policy { drift_limit })
+  work_rounds(edit task, 20_000, 11ms, 13ms)
   expect task.paused == paused and (task.pace() == 10_000.0) == (drift_limit == 0)
 }
 
 test "each round can cost just under `relearn_after`, and one more pause gives up the pace" {
-  var task = task_from_10ms()
-  task.repeat(10, 10ms, 20ms, slow_units: 2275)
+  var task = Task.from_10ms()
+  work_rounds(edit task, 10, 10ms, 20ms, slow_units: 2275)
   expect task.paused == 10 * 28_799s and task.pace() == 10_000.0
   task.work(5, 20ms)
   expect task.pace() is none
@@ -93,33 +62,33 @@ fn cost_of_spell(before: Task, units: Size, time_each: Duration) -> Duration {
 test "16 quick units at the start cost 8 hours, whatever the drift limit, and 15 cost nothing" {
   limits: [PercentPerSecond?; 3] = [0, 1, none]
   rules = Policy { drift_limit: each(limits) }
-  expect cost_of_spell(new_task(rules), 16, 1ms) == 28_863s
-  expect cost_of_spell(new_task(rules), 15, 1ms) == 0s
+  expect cost_of_spell(Task.new(rules), 16, 1ms) == 28_863s
+  expect cost_of_spell(Task.new(rules), 15, 1ms) == 0s
 }
 
 test "so do 16 quick units just after relearning" {
-  var task = task_from_10ms(Policy { drift_limit: 0 })
+  var task = Task.from_10ms(Policy { drift_limit: 0 })
   task.regulator.relearn()
   expect cost_of_spell(task, 16, 1ms) == 28_863s
 }
 
 test "a known pace is lost to 63 units of 8 ms, or to more of quicker ones, and not to one fewer" {
   (units, time_each) = each((63, 8ms), (127, 5ms), (195, 1ms))
-  expect cost_of_spell(task_from_10ms(), units, time_each) == 28_863s
-  expect cost_of_spell(task_from_10ms(), units - 1, time_each) == 0s
+  expect cost_of_spell(Task.from_10ms(), units, time_each) == 28_863s
+  expect cost_of_spell(Task.from_10ms(), units - 1, time_each) == 0s
 }
 
 test "a baseline and a drift limit of 1 withstand both spells" {
   (units, time_each) = each((16, 1ms), (63, 8ms))
-  expect cost_of_spell(task_from_10ms(Policy { drift_limit: 1 }), units, time_each) == 0s
+  expect cost_of_spell(Task.from_10ms(Policy { drift_limit: 1 }), units, time_each) == 0s
 }
 
 test "a baseline and a drift limit of 0 withstand a spell of 10 minutes" {
-  expect cost_of_spell(task_from_10ms(Policy { drift_limit: 0 }), 600_000, 1ms) == 0s
+  expect cost_of_spell(Task.from_10ms(Policy { drift_limit: 0 }), 600_000, 1ms) == 0s
 }
 
 test "a quick spell costs its 8 hours each time, and for each kind" {
-  var task = new_task()
+  var task = Task.new()
   for kind in 0..2 {
     task.work(16, 1ms, kind)
     task.work(60_000, 10ms, kind)
@@ -130,9 +99,9 @@ test "a quick spell costs its 8 hours each time, and for each kind" {
 }
 
 test "a quick spell costs `relearn_after` and the rest of a pause, and with none it never ends" {
-  expect cost_of_spell(new_task(Policy { relearn_after: 10m }), 16, 1ms) == 639s
+  expect cost_of_spell(Task.new(Policy { relearn_after: 10m }), 16, 1ms) == 639s
 
-  var task = new_task(Policy { relearn_after: none })
+  var task = Task.new(Policy { relearn_after: none })
   task.work(16, 1ms)
   task.work(60_000, 10ms)
   expect task.paused > 200h and task.pace() == 1000.0
@@ -140,7 +109,7 @@ test "a quick spell costs `relearn_after` and the rest of a pause, and with none
 
 test "slowing every other report is never seen, however slow those are" {
   slow = each(20ms, 1h)
-  var task = task_from_10ms()
+  var task = Task.from_10ms()
   for number in 1..=3200 {
     verdict = task.report(if number % 2 == 0 { slow } else { 10ms })
     expect (verdict is not none) == (number % 32 == 0)
@@ -154,7 +123,7 @@ test "slowing every other report is never seen, however slow those are" {
 }
 
 test "slowing every third report passes for a normal pace" {
-  var task = task_from_10ms(), decisions = List<Decision>()
+  var task = Task.from_10ms(), decisions = List<Decision>()
   for number in 1..=3200 {
     if task.report(if number % 3 == 0 { 1s } else { 10ms }) is some(verdict) {
       decisions.push_unique(verdict.decision)
@@ -165,7 +134,7 @@ test "slowing every third report passes for a normal pace" {
 }
 
 test "it's seen at the fifth report, if each covers a normal unit and a slow one" {
-  var task = task_from_10ms()
+  var task = Task.from_10ms()
   decisions = List.filled_by(5, _ => task.report(10ms + 20ms, work: 2)?.decision)
   expect decisions[..4].all(decision => decision is none) and decisions[4] == Decision.suspend(1s)
 }

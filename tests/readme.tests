@@ -10,6 +10,7 @@ import ../examples/phases
 import ../examples/regulating
 import ../examples/saving
 import ../examples/time_saved
+import ./task { baseline_10ms, start }
 
 const readme: [u8] = embed "../README.md"
 const example_files = embed "../examples/"
@@ -34,7 +35,6 @@ test "the kernel's examples print what their comments say" {
 }
 
 const file: Path = "pace.json"
-const usual = Baseline { pace: 10_000.0, scatter: 0.0 }
 
 data Record { baseline: Baseline? }
 Record is Json
@@ -51,9 +51,9 @@ fn work_for(time: Duration) -> Size {
 
 test "the first example sits out its pauses" {
   sim.set_max_delay(0ms)
-  start = Clock.monotonic()
+  began = Clock.monotonic()
   regulating.rebuild_index(41, batch => work_for(if batch < 31 { 10ms } else { 20ms }))
-  expect Clock.monotonic() - start == 310ms + 200ms + 1s + 2s
+  expect Clock.monotonic() - began == 310ms + 200ms + 1s + 2s
 }
 
 // The examples that save to a file.
@@ -71,14 +71,14 @@ test "a run that finishes saves the pace that it learned, and the next adds its 
   sim.set_max_delay(0ms)
   example = each(Example.all)
   example.run(31, () => work_for(10ms))
-  expect stored() == usual
+  expect stored() == baseline_10ms
   example.run(10, () => work_for(20ms))
-  expect stored() == Baseline { ..usual, paused: 3s, normal_in_a_row: 0 }
+  expect stored() == Baseline { ..baseline_10ms, paused: 3s, normal_in_a_row: 0 }
 }
 
 test "a run that finishes discards a pace that it gave up" {
   sim.set_max_delay(0ms)
-  store(Baseline { ..usual, paused: 28_799s, normal_in_a_row: 0 })
+  store(Baseline { ..baseline_10ms, paused: 28_799s, normal_in_a_row: 0 })
   each(Example.all).run(10, () => work_for(20ms))
   expect stored() is none
 }
@@ -96,21 +96,21 @@ test "a run that's stopped in a pause or in a step saves its pauses, and starts 
   sim.set_max_delay(0ms)
   (example, stop) = (each(Example.all), each(Stop.all))
   (time, steps, paused) = each((5s, 15, 7s), (1150ms, 8, 1s))
-  store(usual)
+  store(baseline_10ms)
   var started = 0
   stop.after(time, () => example.run(1000, () => {
     started += 1
     work_for(20ms)
   }))
 
-  expect stored() == Baseline { ..usual, paused, normal_in_a_row: 0 }
+  expect stored() == Baseline { ..baseline_10ms, paused, normal_in_a_row: 0 }
   expect started == steps
 }
 
 test "a run that's stopped discards a pace that it gave up" {
   sim.set_max_delay(0ms)
   (example, stop) = (each(Example.all), each(Stop.all))
-  store(Baseline { ..usual, paused: 28_799s, normal_in_a_row: 0 })
+  store(Baseline { ..baseline_10ms, paused: 28_799s, normal_in_a_row: 0 })
   stop.after(500ms, () => example.run(1000, () => work_for(20ms)))
   expect stored() is none
 }
@@ -139,7 +139,6 @@ fn Step.run(self) -> Size {
 
 // Returns how many steps begin before `end`, and what's known after those that are over by then.
 fn run_until(end: Duration, saved: Baseline, steps: [Step]) -> (Int, Baseline?) {
-  start = MonotonicTime.distant_past()
   var regulator = Regulator.with_baseline(start, saved), now = start, begun = 0
   for step in steps {
     if now >= start + end { break }
@@ -161,7 +160,7 @@ test "whenever a run is stopped, it begins no more steps, and saves what its who
   sim.set_max_delay(0ms)
   (example, stop) = (each(Example.all), each(Stop.all))
   (paused, normal_in_a_row) = each((0s, 9), (5s, 8), (28_798s, 0))
-  saved = Baseline { ..usual, paused, normal_in_a_row }
+  saved = Baseline { ..baseline_10ms, paused, normal_in_a_row }
   steps = stints.flat_map(((step, count)) => List.filled(count % 16, step))
 
   // The half keeps the stop from tying with the end of a step, when either could come first.
@@ -179,26 +178,26 @@ test "whenever a run is stopped, it begins no more steps, and saves what its who
 test "a run that's stopped long before its step ends still saves" {
   sim.set_max_delay(0ms)
   (example, stop) = (each(Example.all), each(Stop.all))
-  store(usual)
+  store(baseline_10ms)
   var begun = 0
   stop.after(2s, () => example.run(1000, () => {
     begun += 1
     tasks.uncanceled(forever, () => work_for(if begun <= 5 { 20ms } else { 1h }))
   }))
 
-  expect begun == 6 and stored() == Baseline { ..usual, paused: 1s, normal_in_a_row: 0 }
+  expect begun == 6 and stored() == Baseline { ..baseline_10ms, paused: 1s, normal_in_a_row: 0 }
 }
 
 // The disk takes time here, so some of these stops come while the file is being read or written.
 test "a stop never fails a run, even if it comes before the first step or after the last" {
   (example, stop, end) = (each(Example.all), each(Stop.all), each(0..40) * 1ms)
-  store(usual)
+  store(baseline_10ms)
   stop.after(end, () => example.run(1, () => {
     expect not tasks.is_canceled()
     work_for(10ms)
   }))
 
-  expect stored() == usual
+  expect stored() == baseline_10ms
 }
 
 test "the first example begins no batch once it's stopped" {

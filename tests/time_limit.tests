@@ -1,59 +1,33 @@
 // A task with long units, under a limit on the running time of a test. Each report is of one unit,
 // unless it says otherwise.
-import polite { Baseline, Decision, Evidence, Kind, Policy, Regulator, Verdict }
+import polite { Baseline, Evidence, Policy }
 import random
 import sim
 import tasks
+import ./task { Task }
 
-const start = MonotonicTime.distant_past()
 const usual = Baseline { pace: 1_000_000.0, scatter: 0.0 }
 const limited = Policy { test_time_limit: 5s }
 
-// A regulated task that sits out each pause. Its verdicts are listed by the number of the report
-// that earned them, from 1.
-type Task {
-  regulator: Regulator,
-  now: MonotonicTime = start,
-  reports: Int = 0,
-  verdicts: List<(Int, Verdict)> = [],
-}
-
 // Kinds 0 and 1 usually take 1 s for a unit.
 fn usual_task(rules: Policy = limited) -> Task {
-  Task { regulator: Regulator.with_baselines(start, [usual, usual, none, none], rules) }
-}
-
-fn Task.report(edit self, time: Duration, kind: Kind = 0, work: Size = 1) {
-  @now += time
-  @reports += 1
-  verdict = @regulator.report(work, @now, kind) else return
-  @verdicts.push((@reports, verdict))
-  if verdict.decision is :suspend(pause) {
-    @now += pause
-    @regulator.resume(@now)
-  }
+  Task.with_baselines([usual, usual, none, none], rules)
 }
 
 fn task_after(times: [Duration], rules: Policy = limited) -> Task {
   var task = usual_task(rules)
-  for time in times { task.report(time) }
+  for time in times { task.report_and_wait(time) }
   task
 }
 
-fn Task.decisions(self) -> List<(Int, Decision)> {
-  @verdicts.map(((number, verdict)) => (number, verdict.decision))
-}
-
-fn Task.evidence(self) -> List<Evidence> { @verdicts.map(((_, verdict)) => verdict.evidence) }
-
 // Each verdict's slow reports, normal reports and running time.
-fn Task.counts(self) -> List<(Int, Int, Duration)> {
-  @evidence().map(seen => (seen.slow_reports, seen.normal_reports, seen.running_time))
+fn counts(task: Task) -> List<(Int, Int, Duration)> {
+  task.evidence().map(seen => (seen.slow_reports, seen.normal_reports, seen.running_time))
 }
 
 test "the limit's pauses double, and come with their true evidence" {
   task = task_after([2s; 9])
-  expect task.decisions() == [(3, :suspend(1s)), (6, :suspend(2s)), (9, :suspend(4s))]
+  expect task.history() == [(3, 0, :suspend(1s)), (6, 0, :suspend(2s)), (9, 0, :suspend(4s))]
   expect task.evidence() == List.filled(3, Evidence {
     slow_reports: 3,
     normal_reports: 0,
@@ -68,7 +42,7 @@ test "the limit's pauses double, and come with their true evidence" {
 test "the limit's pauses count toward relearning, and their reports aren't learned" {
   var task = task_after([2s; 9])
   expect task.regulator.baseline() == Baseline { ..usual, paused: 7s, normal_in_a_row: 0 }
-  for _ in 0..27 { task.report(1s) }
+  for _ in 0..27 { task.report_and_wait(1s) }
   expect task.regulator.baseline() == usual
 
   impatient = Policy { ..limited, relearn_after: 7s }
@@ -79,7 +53,7 @@ test "the limit's pauses count toward relearning, and their reports aren't learn
 test "the first pause comes at the limit, or sooner if the level is met" {
   cases: [(Duration?, Int); 4] = [(6s, 3), (6s + 1us, 4), (60s, 5), (none, 5)]
   (test_time_limit, number) = each(cases)
-  expect task_after([2s; 5], Policy { test_time_limit }).decisions() == [(number, :suspend(1s))]
+  expect task_after([2s; 5], Policy { test_time_limit }).history() == [(number, 0, :suspend(1s))]
 }
 
 test "a limit has to be above 0, or its policy panics" {
@@ -91,75 +65,67 @@ test "a limit has to be above 0, or its policy panics" {
 
 test "a normal report can take a test to the limit" {
   task = task_after([2s, 2s, 1s])
-  expect task.decisions() == [(3, :suspend(1s))] and task.counts() == [(2, 1, 5s)]
+  expect task.history() == [(3, 0, :suspend(1s))] and counts(task) == [(2, 1, 5s)]
   expect task.evidence()[0].chance == 0.5
 }
 
 test "past the limit, a test goes on until more reports are slow than normal" {
   task = task_after([1s, 1s, 2s, 2s, 2s])
-  expect task.decisions() == [(5, :suspend(1s))] and task.counts() == [(3, 2, 8s)]
+  expect task.history() == [(5, 0, :suspend(1s))] and counts(task) == [(3, 2, 8s)]
 }
 
 test "the limit never brings on a normal verdict" {
   task = task_after([1s; 9], Policy { test_time_limit: 2s })
-  expect task.decisions() == [(3, :normal), (6, :normal), (9, :normal)]
+  expect task.history() == [(3, 0, :normal), (6, 0, :normal), (9, 0, :normal)]
 }
 
 test "one slow report that outlasts the limit isn't enough, but a second is" {
   stall = each(5s, 1000h)
-  expect task_after([stall]).decisions().is_empty()
-  expect task_after([stall, 2s]).decisions() == [(2, :suspend(1s))]
-  expect task_after([stall, 1s, 2s]).decisions() == [(3, :suspend(1s))]
-  expect task_after([stall, 1s, 1s, 1s, 1s]).decisions() == [(5, :normal)]
+  expect task_after([stall]).history().is_empty()
+  expect task_after([stall, 2s]).history() == [(2, 0, :suspend(1s))]
+  expect task_after([stall, 1s, 2s]).history() == [(3, 0, :suspend(1s))]
+  expect task_after([stall, 1s, 1s, 1s, 1s]).history() == [(5, 0, :normal)]
 }
 
 test "a task's own stop doesn't count toward the limit, and a merged report ends nothing" {
   var task = task_after([2s])
-  task.regulator.suspend(task.now)
-  task.now += 60s
-  task.regulator.resume(task.now)
-  task.report(2s)
-  task.report(2s, work: 0)
-  task.report(1s)
-  expect task.decisions() == [(4, :suspend(1s))] and task.counts() == [(3, 0, 7s)]
+  task.stop_for(60s)
+  task.report_and_wait(2s)
+  task.report_and_wait(2s, work: 0)
+  task.report_and_wait(1s)
+  expect task.history() == [(4, 0, :suspend(1s))] and counts(task) == [(3, 0, 7s)]
 }
 
 test "each kind's test has its own running time" {
   var task = usual_task()
-  for n in 0..10 { task.report(2s, kind: n % 2) }
-  expect task.decisions() == [(5, :suspend(1s)), (10, :suspend(2s))]
-  expect task.evidence().map(seen => seen.kind) == [0, 1]
-  expect task.counts() == [(3, 0, 6s), (3, 0, 6s)]
+  for n in 0..10 { task.report_and_wait(2s, kind: n % 2) }
+  expect task.history() == [(5, 0, :suspend(1s)), (10, 1, :suspend(2s))]
+  expect counts(task) == [(3, 0, 6s), (3, 0, 6s)]
 }
 
 test "the limit applies to the 32nd report too" {
   times = List.filled_by(32, n => if n >= 2 and n % 2 == 0 { 1s } else { 2s })
   task = task_after(times, Policy { test_time_limit: 49s })
-  expect task.decisions() == [(32, :suspend(1s))] and task.counts() == [(17, 15, 49s)]
-  expect task_after(times, Policy {}).decisions() == [(32, :inconclusive)]
+  expect task.history() == [(32, 0, :suspend(1s))] and counts(task) == [(17, 15, 49s)]
+  expect task_after(times, Policy {}).history() == [(32, 0, :inconclusive)]
 }
 
 test "a kind's first 31 reports aren't judged, and their time doesn't count toward the limit" {
   var task = usual_task()
   for n in 0..34 {
-    task.report(if n < 20 { 1s } else { 2s }, kind: 2)
+    task.report_and_wait(if n < 20 { 1s } else { 2s }, kind: 2)
   }
 
-  expect task.decisions() == [(34, :suspend(1s))] and task.counts() == [(3, 0, 6s)]
+  expect task.history() == [(34, 2, :suspend(1s))] and counts(task) == [(3, 0, 6s)]
 }
 
 // Returns the time that a new task on an idle machine is paused for in a day's work, as a
 // percentage of the time that it runs.
 fn percent_lost_alone(test_time_limit: Duration?, seed: Int) -> F64 {
-  var task = Task { regulator: Regulator.new(start, Policy { test_time_limit }) }
-  var rng = random.new(seed), ran = 0s
-  while ran < 24h {
-    time = rng.between(1000, 3000) * 1ms
-    ran += time
-    task.report(time)
-  }
+  var task = Task.new(Policy { test_time_limit }), rng = random.new(seed)
+  while task.ran < 24h { task.report_and_wait(rng.between(1000, 3000) * 1ms) }
 
-  100.0 * (task.now - start - ran).float_seconds() / ran.float_seconds()
+  100.0 * task.paused.float_seconds() / task.ran.float_seconds()
 }
 
 // This takes the median, since an unlucky first pace can cost any amount up to `relearn_after`.
