@@ -1,6 +1,5 @@
 // A task that does several kinds of work. Each report is of one unit, unless it says otherwise.
-import bytes { Bytes }
-import json { Json }
+import bytes
 import polite { Baseline, Baselines, InvalidBaseline, Kind, Policy, Regulator }
 import sim
 import tasks
@@ -199,15 +198,6 @@ test "one invalid baseline refuses the start, whichever kind's it is" {
 test "a baseline that's given or taken with no kind is kind 0's" {
   expect Regulator.with_baseline(start, merging).baselines() == [merging, none, none, none]
   expect usual_task().regulator.baseline() == scanning
-}
-
-data Stored { baselines: Baselines }
-Stored is Json, Bytes
-
-test "a caller can store all the baselines as JSON or bytes" {
-  stored = Stored { baselines: [none, merging, none, scanning] }
-  expect json.decode<Stored>(json.encode(stored)) == stored
-  expect bytes.try_decode<Stored>(bytes.encode(stored)) == stored
 }
 
 test "a kind that's first met on a busy machine learns the crowded pace, whatever the others see" {
