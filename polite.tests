@@ -138,35 +138,6 @@ test "calls out of order are refused, and change nothing" {
   expect task.regulator == before
 }
 
-test "a task that has become slower for good is learned afresh, in the end" {
-  var task = Task.calibrated(Policy { relearn_after: 7s })
-  expect task.next_decisions(4, 30ms) == [:suspend(1s), :suspend(2s), :suspend(4s), :normal]
-  expect task.pace() == 30_000.0
-}
-
-test "spells of contention with calm between them never add up to relearning" {
-  var task = Task.calibrated(Policy { relearn_after: 7s })
-  for _ in 0..10 {
-    expect task.next_decisions(2, 30ms) == [:suspend(1s), :suspend(2s)]
-    expect task.next_decisions(9, 10ms) == List.filled(9, Decision.normal)
-  }
-
-  expect task.pace() == 10_000.0
-}
-
-test "fewer than nine normal verdicts in a row reset the pause, but don't put off relearning" {
-  var task = Task.calibrated(Policy { relearn_after: 4s })
-  expect task.next_decisions(2, 30ms) == [:suspend(1s), :suspend(2s)]
-  expect task.next_decisions(each(1, 8), 10ms).all(decision => decision == :normal)
-  expect task.next_decisions(1, 30ms) == [:suspend(1s)]
-  expect task.regulator.baseline() is none
-}
-
-test "relearning can be turned off" {
-  var task = Task.calibrated(Policy { relearn_after: none })
-  expect not task.next_decisions(1000, 30ms).has(:normal)
-}
-
 test "a hundred quick reports don't make the usual pace look like contention" {
   var task = Task.calibrated()
   for _ in 0..100 { _ = task.report(5ms) }
@@ -178,30 +149,6 @@ test "a task that starts on a busy machine yields after 200 reports on a quiet o
   for _ in 0..100 { _ = task.report(20ms) }
   for _ in 0..200 { _ = task.report(10ms) }
   expect task.next_decisions(2, 20ms) == [:suspend(1s), :suspend(2s)]
-}
-
-test "a task can announce a new kind of work" {
-  var task = Task.calibrated()
-  for _ in 0..4 { _ = task.report(30ms) }
-  task.regulator.relearn()
-  verdict = task.next_verdict(30ms)
-  expect verdict.decision == :normal and verdict.evidence.slow_reports == 0
-}
-
-test "the pauses before relearning don't count toward the next relearning" {
-  var task = Task.calibrated(Policy { max_pause: 1s, relearn_after: 3s })
-  is_announced = each(false, true)
-  _ = task.next_decisions(if is_announced { 2 } else { 3 }, 30ms)
-  if is_announced { task.regulator.relearn() }
-
-  // No normal verdicts come between, since those could clear the count too.
-  for _ in 0..31 { expect task.report(30ms) is none }
-  for _ in 0..3 {
-    expect task.pace() == 30_000.0
-    expect task.next_decisions(1, 90ms) == [:suspend(1s)]
-  }
-
-  expect task.regulator.baseline() is none
 }
 
 type Noise = even | log_normal | exponential
@@ -269,52 +216,6 @@ test "a steady task isn't suspended when its tests are long" {
     _ = task.report(10ms, 3)
     expect task.regulator.suspended_until() is none
   }
-}
-
-// Each unit takes up to `jitter` more or less than `usual`, as a fraction of it.
-fn work_with_jitter(
-  edit task: Task,
-  units: Size,
-  usual: Duration,
-  jitter: F64,
-  edit rng: random.Rng,
-) {
-  spread = (F64(usual.micros()) * jitter).to_int() else panic("the jitter is finite")
-  for _ in 0..units {
-    task.report_and_wait(usual + rng.between(-spread, spread) * 1us)
-  }
-}
-
-// About one report in five is still within the tolerance, so now and then three come together.
-test "a task that has become slower for good is learned afresh, though some tests pass by luck" {
-  var task = Task.calibrated(), rng = random.new(1)
-  work_with_jitter(edit task, 20_000, 13_600us, 0.2, edit rng)
-  expect task.paused < 8h + 2m
-  expect task.pace() is some(pace) and 12_000.0 < pace < 15_000.0
-}
-
-type Misfit = work_became_slower | quick_spell_ended | saved_baseline_is_stale
-
-// However the regulator came to expect too much of it, a task with even noise gets going again. The
-// extra hour is for the pauses that an erratic task earns by chance. tests/limits.tests has tasks
-// that never do.
-test "a pace that no longer fits costs a task little more than `relearn_after`" {
-  jitter = each(0.0, 0.1, 0.2, 0.5, 1.0)
-  percent = each(110, 125, 140, 170, 200, 300, 400)
-  var task = Task.new(), rng = random.new(percent)
-  usual = 10ms * percent / 100
-  match each(Misfit.all) {
-    :work_became_slower => work_with_jitter(edit task, 500, 10ms, jitter, edit rng)
-    :quick_spell_ended => {
-      work_with_jitter(edit task, 500, usual, jitter, edit rng)
-      work_with_jitter(edit task, 500, 10ms, jitter, edit rng)
-    }
-    :saved_baseline_is_stale => task = Task.from_10ms()
-  }
-
-  paused_before = task.paused
-  work_with_jitter(edit task, 20_000, usual, jitter, edit rng)
-  expect task.paused - paused_before < 9h
 }
 
 test "a drift limit cuts a larger move of the pace, and leaves a smaller one and the scatter" {

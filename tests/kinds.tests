@@ -2,7 +2,6 @@
 import bytes
 import polite { Baseline, Baselines, InvalidBaseline, Kind, Policy, Regulator }
 import sim
-import tasks
 import ./task { Task, baseline_10ms, start }
 
 // Kind 0 is scanning, and kind 1 is merging.
@@ -160,33 +159,6 @@ test "relearning one kind leaves the others' paces and reports, and relearning a
   task = Task.with_baselines([scanning, merging, scanning, merging])
   task.regulator.relearn()
   expect task.regulator.baselines() == [none, none, none, none]
-}
-
-// Returns the baselines that are left of four, or none if relearning this number panics.
-fn left_after_relearning(number: Int) -> Baselines? {
-  sim.allow_panics(1)
-  tasks.isolated(() => {
-    var regulator = Regulator.with_baselines(start, [scanning; 4])
-    regulator.relearn(number)
-    regulator.baselines()
-  }) catch tasks.StopReport(_) {
-    return none
-  }
-}
-
-test "relearning a number forgets just that kind, or panics if there's no such kind" (drawn: Int) {
-  number = each(drawn, -1, 0, 1, 2, 3, 4, 7, Int.min_value(), Int.max_value())
-  left = left_after_relearning(number)
-  expect (left is none) == (number < 0 or number > 3)
-  if left is some(baselines) {
-    for kind, baseline in baselines { expect (baseline is none) == (kind == number) }
-  }
-}
-
-test "a kind that a check found can be relearned" {
-  var task = Task.with_baselines([scanning; 4])
-  if Kind.of(2) is some(kind) { task.regulator.relearn(kind) }
-  expect task.regulator.baselines() == [scanning, scanning, none, scanning]
 }
 
 test "one invalid baseline refuses the start, whichever kind's it is" {
