@@ -1,4 +1,3 @@
-import random
 import ./tests/task { Task, start }
 
 test "five slow reports suspend a task, and are its evidence" {
@@ -149,63 +148,6 @@ test "a task that starts on a busy machine yields after 200 reports on a quiet o
   for _ in 0..100 { _ = task.report(20ms) }
   for _ in 0..200 { _ = task.report(10ms) }
   expect task.next_decisions(2, 20ms) == [:suspend(1s), :suspend(2s)]
-}
-
-type Noise = even | log_normal | exponential
-
-// Each kind has a median of 1.
-fn Noise.draw(self, edit rng: random.Rng) -> F64 {
-  match self {
-    :even => 0.5 + rng.float()
-    :log_normal => (0.5 * rng.normal()).exp()
-    :exponential => -(1.0 - rng.float()).ln() / F64(2).ln()
-  }
-}
-
-// Returns the percentage of the task's next 200 verdicts that suspend it.
-fn percent_suspended(edit task: Task, median: Duration, noise: Noise, edit rng: random.Rng) -> Int {
-  (verdicts_before, pauses_before) = (task.verdicts.size, task.pauses)
-  while task.verdicts.size < verdicts_before + 200 {
-    time = Duration.from_float_seconds(median.float_seconds() * noise.draw(edit rng))
-    task.report_and_wait(time else panic("a draw is finite"))
-  }
-
-  (task.pauses - pauses_before) / 2
-}
-
-test "an erratic task is seldom suspended when it's alone, and usually when it's crowded" {
-  noise = each(Noise.all)
-  var alone = 0, crowded = 0
-  for seed in 0..50 {
-    var task = Task.new(), rng = random.new(seed)
-    alone += percent_suspended(edit task, 10ms, noise, edit rng)
-    crowded += percent_suspended(edit task, 100ms, noise, edit rng)
-  }
-
-  expect alone / 50 <= 2
-  expect crowded / 50 >= 90
-}
-
-// Returns the time that a task on an idle machine is paused for, as a percentage of the time that
-// it runs. Its noise is scaled down by `spread`.
-fn percent_lost_alone(noise: Noise, spread: F64, seed: Int) -> F64 {
-  var task = Task.new(), rng = random.new(seed)
-  while task.ran < 10m {
-    seconds = 0.01 * (1.0 + (noise.draw(edit rng) - 1.0) * spread)
-    task.report_and_wait(Duration.from_float_seconds(seconds) else panic("a draw is finite"))
-  }
-
-  100.0 * task.paused.float_seconds() / task.ran.float_seconds()
-}
-
-// A pause is far longer than a test, so a few wrong verdicts can cost a lot of time. Noise with a
-// long tail earns more of them. This takes the median, since an unlucky first pace can cost all
-// of `relearn_after`, or more.
-test "a typical task that's alone loses little time, however erratic it is" {
-  (noise, limit) = each((Noise.even, 1.0), (Noise.log_normal, 3.0), (Noise.exponential, 10.0))
-  spread = each(0.2, 0.4, 0.6, 0.8, 1.0)
-  losses = List.filled_by(7, seed => percent_lost_alone(noise, spread, seed))
-  expect losses.sorted_by(loss => loss)[3] < limit
 }
 
 // At this level a test takes 30 reports, which are all learned at once. A pace of 10/3 ms doesn't

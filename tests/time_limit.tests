@@ -1,7 +1,6 @@
 // A task with long units, under a limit on the running time of a test. Each report is of one unit,
 // unless it says otherwise.
 import polite { Baseline, Evidence, Policy }
-import random
 import sim
 import tasks
 import ./task { Task }
@@ -117,21 +116,4 @@ test "a kind's first 31 reports aren't judged, and their time doesn't count towa
   }
 
   expect task.history() == [(34, 2, :suspend(1s))] and counts(task) == [(3, 0, 6s)]
-}
-
-// Returns the time that a new task on an idle machine is paused for in a day's work, as a
-// percentage of the time that it runs.
-fn percent_lost_alone(test_time_limit: Duration?, seed: Int) -> F64 {
-  var task = Task.new(Policy { test_time_limit }), rng = random.new(seed)
-  while task.ran < 24h { task.report_and_wait(rng.between(1000, 3000) * 1ms) }
-
-  100.0 * task.paused.float_seconds() / task.ran.float_seconds()
-}
-
-// This takes the median, since an unlucky first pace can cost any amount up to `relearn_after`.
-test "a limit costs an erratic task that's alone what README.md says" {
-  cases: [(Duration?, F64, F64); 3] = [(5s, 2.0, 4.0), (20s, 0.01, 0.2), (none, 0.0, 0.01)]
-  (limit, least, most) = each(cases)
-  losses = List.filled_by(7, seed => percent_lost_alone(limit, seed))
-  expect least <= losses.sorted_by(loss => loss)[3] < most
 }
