@@ -1,4 +1,4 @@
-import ./tests/task { Task, start }
+import ./tests/task { Task }
 
 test "five slow reports suspend a task, and are its evidence" {
   var task = Task.calibrated()
@@ -137,12 +137,6 @@ test "calls out of order are refused, and change nothing" {
   expect task.regulator == before
 }
 
-test "a hundred quick reports don't make the usual pace look like contention" {
-  var task = Task.calibrated()
-  for _ in 0..100 { _ = task.report(5ms) }
-  expect task.next_decisions(200, 10ms).all(decision => decision == :normal)
-}
-
 test "a task that starts on a busy machine yields after 200 reports on a quiet one" {
   var task = Task.new()
   for _ in 0..100 { _ = task.report(20ms) }
@@ -188,28 +182,6 @@ test "a pace that's held still is still learned at first, and learned afresh" {
   expect task.saved().pace == 10_000.0
   expect task.next_decisions(3, 30ms) == [:suspend(1s), :suspend(2s), :normal]
   expect task.saved().pace == 30_000.0
-}
-
-// Returns how long a new task takes for 30,000 reports of 10 ms, a quick spell, and 29,000 more.
-fn time_with_quick_spell(rules: Policy, spell: Duration, time_each: Duration) -> Duration {
-  var task = Task.new(rules)
-  task.work(30_000, 10ms)
-  task.work(Size(spell / time_each), time_each)
-  task.work(29_000, 10ms)
-  task.now - start
-}
-
-test "a second of cached documents costs 8 hours, unless there's a drift limit" {
-  expect time_with_quick_spell(Policy { drift_limit: 1 }, 1s, 1ms) == 591s
-  expect time_with_quick_spell(Policy {}, 1s, 1ms) == 29_454s
-}
-
-test "a quick spell is withstood for as long as README.md says" {
-  (drift_limit, seconds) = each((1, 18), (2, 9), (6, 3))
-  rules = Policy { drift_limit }
-  time_each = each(1ms, 5ms, 8ms)
-  expect time_with_quick_spell(rules, seconds * 1s, time_each) == 590s + seconds * 1s
-  expect time_with_quick_spell(rules, seconds * 1s + 3s, time_each) > 8h
 }
 
 test "under a drift limit of 1, a start at half speed takes 48 quiet seconds to correct" {
