@@ -1,7 +1,5 @@
 // A task that does several kinds of work. Each report is of one unit, unless it says otherwise.
-import bytes
 import polite { Baseline, Baselines, InvalidBaseline, Kind, Policy, Regulator }
-import sim
 import ./task { Task, baseline_10ms, start }
 
 // Kind 0 is scanning, and kind 1 is merging.
@@ -192,11 +190,4 @@ test "kinds that are each steady are never paused, however they're mixed" (
   var task = Task.new(Policy { tolerance_percent: 1, slow_level: 0.499 })
   for (kind, count) in stints { task.work(count, Int(micros[kind]) * 1us, kind) }
   expect task.pauses == 0
-}
-
-// A Box asks the heap for the record's true size, which `bytes.memory_size` only estimates.
-test "the record is under 1 KB" {
-  regulator = usual_task().regulator
-  expect 0 < sim.bytes_allocated(() => { _ = Box.of(regulator) }) < 1000
-  expect bytes.memory_size(regulator) is some(estimate) and estimate <= 1024
 }

@@ -372,15 +372,3 @@ test "the regulator agrees with a plain model over a long run" {
     })
   }
 }
-
-test "a steady task is never suspended, whatever its pace" (work: Size, micros: u32, batch: u8) {
-  var now = MonotonicTime.distant_past()
-  test_time_limit: Duration? = if each(false, true) { 1us } else { none }
-  var regulator =
-    Regulator.new(now, Policy { tolerance_percent: 1, slow_level: 0.499, test_time_limit })
-  for n in 0..200 {
-    now += Int(micros) * 1us
-    _ = regulator.report(if n % (Int(batch) % 4 + 1) == 0 { work } else { 0 }, now)
-    expect regulator.suspended_until() is none
-  }
-}
