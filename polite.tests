@@ -2,7 +2,7 @@
 // a file in tests/.
 import bytes
 import sim
-import ./tests/task { Task }
+import ./tests/task { Task, baseline_10ms }
 
 test "five slow reports suspend a task, and are its evidence" {
   var task = Task.calibrated()
@@ -117,6 +117,37 @@ test "calls out of order are refused, and change nothing" {
   expect task.regulator.suspend(task.now - 1us) fails :clock_went_back
   expect task.regulator.resume(task.now - 1us) fails :clock_went_back
   expect task.regulator == before
+}
+
+// Returns the message that a call is refused with, or none if it succeeds.
+fn refusal_of(call: fn() fails Refusal) -> Text? {
+  call() catch refusal { return "{refusal}" }
+  none
+}
+
+test "a pause stops at the end of the clock, outlasts `relearn`, and each refusal says why" {
+  end = MonotonicTime.distant_future()
+  var task = Task {
+    regulator: Regulator.with_baseline(end - 500ms, baseline_10ms),
+    now: end - 500ms,
+  }
+
+  for _ in 0..5 { _ = task.report(20ms) }
+  expect task.history() == [(5, 0, :suspend(1s))] and task.regulator.suspended_until() == end
+
+  task.regulator.relearn()
+  expect task.regulator.baseline() is none
+  expect task.regulator.suspended_until() == end and task.regulator.next_pause == 2s
+
+  expect refusal_of(() => { _ = task.regulator.report(1, task.now) })
+    == "the task reported work while it was suspended, so resume it first"
+  expect refusal_of(() => task.regulator.resume(task.now))
+    == "the task was resumed before the end of its pause"
+  expect task.regulator.resume(end) succeeds
+  expect refusal_of(() => task.regulator.resume(end))
+    == "the task was resumed while it was running, so suspend it before it waits"
+  expect refusal_of(() => task.regulator.suspend(task.now))
+    == "the time is earlier than one that the regulator was already given"
 }
 
 // A Box asks the heap for the record's true size, which `bytes.memory_size` only estimates.

@@ -1,7 +1,8 @@
-// The figures and the remedies that README.md gives under "Three costly limits".
+// The figures and the remedies that README.md gives for the package's limits. Those for quick
+// spells, noise and the drift limit are in the files on those subjects.
 import polite { Decision, PercentPerSecond, Policy, Verdict }
-import polite/kernel { Job, Workload }
-import ./task { Task }
+import polite/kernel { Job, Outcome, Phase, Workload }
+import ./task { Task, baseline_10ms, start }
 
 // Each round is 30 quick units, and then some slow ones.
 fn work_rounds(
@@ -83,17 +84,125 @@ test "it's seen at the fifth report, if each covers a normal unit and a slow one
   expect decisions[..4].all(decision => decision is none) and decisions[4] == Decision.suspend(1s)
 }
 
-test "a search that doubles every other unit of an indexer isn't yielded to" {
-  workload = Workload {
-    foreground: [Job { units: 5000, disk: 10ms, memory: 11ms, starts: 1s }],
-    background: [Job { units: 20_000, disk: 10ms }],
+test "a steady task that reports on a timer is paused under a test time limit" {
+  cases: [(Duration?, Int, Duration); 2] = [(5s, 191, 11_903s), (none, 0, 0s)]
+  (test_time_limit, pauses, paused) = each(cases)
+  var task = Task.new(Policy { test_time_limit })
+  for _ in 0..10_800 {
+    task.report_and_wait(2s, work: (task.ran + 2s) / 1300ms - task.ran / 1300ms)
   }
 
+  expect task.pauses == pauses and task.paused == paused
+}
+
+test "it isn't paused if it reports as each unit ends" {
+  var task = Task.new(Policy { test_time_limit: 5s })
+  task.work(6h / 1300ms, 1300ms)
+  expect task.pauses == 0
+}
+
+test "each stale kind costs its own 8 hours" {
+  var task = Task.with_baselines([baseline_10ms; 4])
+  for n in 0..30_000 { task.report_and_wait(20ms, kind: n % 4) }
+  expect task.pauses == 1764 and task.paused == 112_575s
+  expect [0, 1, 2, 3].all(kind => task.pace(kind) == 10_000.0)
+
+  var one_kind = Task.with_baselines([baseline_10ms; 4])
+  one_kind.work(30_000, 20ms)
+  expect one_kind.pauses == 456 and one_kind.paused == 28_863s and one_kind.pace() == 20_000.0
+}
+
+test "a run of 30 reports has no baseline to save, so the next starts afresh too" {
+  var task = Task.new()
+  for _ in 0..2 {
+    task.work(30, 10ms)
+    expect task.regulator.baselines() == [none, none, none, none]
+    task = Task.with_baselines(task.regulator.baselines())
+  }
+}
+
+test "a task that reports no work for an hour gets no verdict, even under a test time limit" {
+  var task = Task.from_10ms(Policy { test_time_limit: 5s })
+  for _ in 0..3600 { expect task.report(1s, work: 0) is none }
+}
+
+// A task asks for the disk at its own `now`, and the first wins a tie.
+test "outside the kernel, two tasks on one disk take each other for the foreground" {
+  var rivals = [Task.from_10ms(), Task.from_10ms()], units_left = [60_000, 60_000]
+  rivals[1].stop_for(5s)
+
+  var disk_free_at = start
+  while units_left.sum() > 0 {
+    is_first = units_left[1] == 0 or (units_left[0] > 0 and rivals[0].now <= rivals[1].now)
+    next = if is_first { 0 } else { 1 }
+    edit task = rivals[next]
+    disk_free_at = max(disk_free_at, task.now) + 10ms
+    units_left[next] -= 1
+    if units_left[next] > 0 {
+      task.report_and_wait(disk_free_at - task.now)
+    } else {
+      task.now = disk_free_at
+    }
+  }
+
+  expect rivals.map(task => task.now - start) == [30_053_430ms, 30_058_440ms]
+}
+
+// Returns the outcome under the default policy, and the number of pauses.
+fn outcome_and_pauses(workload: Workload) -> (Outcome, Int) {
+  var pauses = 0
   outcome = kernel.simulate(workload, Policy {}, ruling => {
-    expect ruling.verdict.decision is not :suspend(_)
+    if ruling.verdict.decision is :suspend(_) { pauses += 1 }
   })
 
-  expect outcome.regulated == outcome.unregulated
-  expect outcome.regulated.foreground_total == 149_991ms
-  expect kernel.run_unregulated(Workload { ..workload, background: [] }).foreground_total == 105s
+  (outcome, pauses)
+}
+
+fn time_alone(search: Job) -> Duration {
+  kernel.run_unregulated(Workload { foreground: [search], background: [] }).foreground_total
+}
+
+test "a search that doubles every other unit of an indexer isn't yielded to" {
+  search = Job { units: 5000, disk: 10ms, memory: 11ms, starts: 1s }
+  indexer = Job { units: 20_000, disk: 10ms }
+  (outcome, pauses) = outcome_and_pauses(Workload { foreground: [search], background: [indexer] })
+  expect pauses == 0 and outcome.regulated == outcome.unregulated
+  expect outcome.regulated.foreground_total == 149_991ms and time_alone(search) == 105s
+}
+
+test "a search that slows an indexer by less than the tolerance isn't yielded to" {
+  search = Job { units: 1000, disk: 1ms, starts: 1s }
+  indexer = Job { units: 2000, disk: 10ms }
+  (outcome, pauses) = outcome_and_pauses(Workload { foreground: [search], background: [indexer] })
+  expect pauses == 0 and outcome.regulated.foreground_total == 10_990ms and time_alone(search) == 1s
+}
+
+test "four cheap units in ten hide contention on the others, and two don't" {
+  (cheap, expected_pauses, search_time) = each((4, 0, 179_992_800us), (2, 7, 80_670ms))
+  search = Job { units: 10_000, disk: 8ms, starts: 20s }
+  indexer = Job {
+    phases: [Phase { units: cheap, memory: 100us }, Phase { units: 10 - cheap, disk: 10ms }],
+    rounds: 5000,
+  }
+
+  (outcome, pauses) = outcome_and_pauses(Workload { foreground: [search], background: [indexer] })
+  expect pauses == expected_pauses and outcome.regulated.foreground_total == search_time
+}
+
+test "the more indexers there are, the less their pauses help a search" {
+  (indexers, search_time) = each((1, 1414s), (4, 2270s), (8, 2398s))
+  search = Job { units: 600, disk: 2s, starts: 1000s }
+  background = List.filled(indexers, Job { units: 5000, disk: 2s })
+  (outcome, _) = outcome_and_pauses(Workload { foreground: [search], background })
+  expect outcome.regulated.foreground_total == search_time and time_alone(search) == 1200s
+}
+
+test "taking turns with a task whose units are long makes a task a thousand times as long" {
+  (outcome, pauses) = outcome_and_pauses(Workload {
+    foreground: [],
+    background: [Job { units: 10_000, memory: 1ms }, Job { units: 20_000, disk: 1s }],
+  })
+
+  expect pauses == 0
+  expect outcome.regulated.background[0] == 10_009s and outcome.unregulated.background[0] == 10s
 }
