@@ -2,7 +2,7 @@
 // the order they arrive. It runs units of work, and leaves it to the kernel to say when each may
 // start.
 import random
-import ../polite { Kind }
+import ./kinds { Kind }
 
 pub type Jitter = Int where 0 <= it <= 100
 

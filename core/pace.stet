@@ -31,7 +31,7 @@ const scatter_per_quartile = 1.5
 // it, and is the first to be learned from.
 const confirming_tests = 9
 
-// All that one run of a task passes on to the next.
+// What one run of a task passes on to the next about one kind of work.
 pub data Baseline {
   pace: Pace,
   // How much slower than its pace the task often is by itself, as a fraction of the pace. It's
