@@ -221,13 +221,14 @@ pub fn Regulator.report(edit self, work: Size, now: MonotonicTime, kind: Kind = 
   // A verdict comes when the caller's levels or time limit justify it, and no later. A report that
   // isn't counted ends nothing.
   spec time = before.time_of(now, kind)
-  spec is_cut_short =
-    tally.slow >= 2 and has_reached_limit(trial_before.running_time + time, before.policy)
+  spec test_time = trial_before.running_time + time
   claim if succeeds and result is some(verdict) { verdict.is_justified(@policy) }
   claim if succeeds and tally == trial_before.tally { result is none }
   claim if succeeds and tally != trial_before.tally {
     (result?.decision is some(:suspend(_)))
-        == (tally.slow > tally.normal and (tally.chance() <= @policy.slow_level or is_cut_short))
+        == (tally.slow > tally.normal
+          and (tally.chance() <= @policy.slow_level
+            or (tally.slow >= 2 and is_at_time_limit(test_time, before.policy))))
       and (result?.decision == :normal)
         == (tally.normal > tally.slow and tally.chance() <= @policy.normal_level)
   }
@@ -486,8 +487,8 @@ fn Ledger.report(
   trial.tally.add(sample > slow_above)
   trial.work += units
   trial.running_time += running_time
-  is_overdue = rules.test_time_limit is some(limit) and trial.running_time >= limit
-  finding = trial.tally.finding(rules.slow_level, rules.normal_level, is_overdue) else {
+  is_at_time_limit = rules.test_time_limit is some(limit) and trial.running_time >= limit
+  finding = trial.tally.finding(rules.slow_level, rules.normal_level, is_at_time_limit) else {
     @trial = trial
     return none
   }
@@ -522,7 +523,7 @@ fn Ledger.act_on(
       :normal
     }
     :inconclusive => {
-      @learner.reject()
+      @learner.reject(pause: 0s)
       :inconclusive
     }
   }
@@ -732,7 +733,7 @@ spec fn Evidence.describes(self, tally: Tally, judge: Regulator, kind: Kind) -> 
     and identical(@slow_above, slowest_normal_pace(baseline, judge.policy))
 }
 
-spec fn has_reached_limit(running_time: Duration, rules: Policy) -> Bool {
+spec fn is_at_time_limit(running_time: Duration, rules: Policy) -> Bool {
   rules.test_time_limit is some(limit) and running_time >= limit
 }
 
@@ -741,7 +742,7 @@ spec fn Verdict.is_justified(self, rules: Policy) -> Bool {
   match @decision {
     :suspend(_) => slow_reports >= 2
       and slow_reports > normal_reports
-      and (chance <= rules.slow_level or has_reached_limit(running_time, rules))
+      and (chance <= rules.slow_level or is_at_time_limit(running_time, rules))
     :normal => normal_reports > slow_reports and chance <= rules.normal_level
     :inconclusive => slow_reports + normal_reports == 32
   }

@@ -113,7 +113,7 @@ pub fn Learner.observe(edit self, sample: Pace) {
 
 // Counts a normal verdict. If that confirms the pace, it learns from the verdict's reports, and
 // forgets the pauses. The pace moves by at most `max_drift`, as a fraction of itself.
-pub fn Learner.accept(edit self, max_drift: F64? = none) {
+pub fn Learner.accept(edit self, max_drift: F64?) {
   claim if max_drift is some(fraction)
       and fraction >= 0.0
       and (old self).baseline() is some(known)
@@ -146,7 +146,7 @@ pub fn Learner.accept(edit self, max_drift: F64? = none) {
 
 // Forgets the reports since the last verdict, counts the pause that they earned, and starts
 // probation.
-pub fn Learner.reject(edit self, pause: Duration = 0s) {
+pub fn Learner.reject(edit self, pause: Duration) {
   claim if (old self).baseline() is some(known) {
     @baseline() is some(kept) and kept.is_paced_like(known)
   } else {

@@ -27,16 +27,16 @@ pub fn Tally.add(edit self, is_slow: Bool) {
 // one-sided p-value.
 pub fn Tally.chance(self) -> F64 { tails[@size()][max(@slow, @normal)] }
 
-// Returns none while more reports are needed. A test that's overdue settles for a majority of slow
-// reports, whatever its chance.
+// Returns none while more reports are needed. A test that's at its time limit, or beyond it,
+// settles for a majority of slow reports, whatever its chance.
 pub fn Tally.finding(
   self,
   slow_level: Significance,
   normal_level: Significance,
-  is_overdue: Bool = false,
+  is_at_time_limit: Bool,
 ) -> Finding? {
   claim (result == :slow)
-    == (@slow >= 2 and @slow > @normal and (@chance() <= slow_level or is_overdue))
+    == (@slow >= 2 and @slow > @normal and (@chance() <= slow_level or is_at_time_limit))
   claim if result == :normal { @normal > @slow and @chance() <= normal_level }
   claim if result == :inconclusive { @size() == max_reports }
   claim if result is none { @size() < max_reports }
@@ -45,10 +45,9 @@ pub fn Tally.finding(
       and not (@normal > @slow and @chance() <= normal_level)
   }
 
-  if @slow > @normal and @chance() <= slow_level { return :slow }
-
   // One slow report is a majority too, but it's never enough, however long it took.
-  if is_overdue and @slow > @normal and @slow >= 2 { return :slow }
+  is_mostly_slow = @slow > @normal and @slow >= 2
+  if is_mostly_slow and (@chance() <= slow_level or is_at_time_limit) { return :slow }
   if @normal > @slow and @chance() <= normal_level { return :normal }
   if @size() == max_reports { :inconclusive } else { none }
 }

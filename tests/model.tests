@@ -174,9 +174,10 @@ fn Model.verdict(self, baseline: Baseline, kind: Kind) -> Verdict? {
   size = on_trial.size
   slow = on_trial.count(report => report.pace() > slow_above)
   total = sum_of(on_trial)
-  is_at_limit = @rules.test_time_limit is some(limit) and total.micros >= limit.micros()
-  is_cut_short = is_at_limit and slow > size - slow and slow != 1
-  decision: Decision = if is_cut_short or chance_of_at_least(slow, size) <= @rules.slow_level {
+  is_at_time_limit = @rules.test_time_limit is some(limit) and total.micros >= limit.micros()
+  is_slow_at_time_limit = is_at_time_limit and slow > size - slow and slow != 1
+  decision: Decision = if is_slow_at_time_limit
+      or chance_of_at_least(slow, size) <= @rules.slow_level {
     :suspend(@pause())
   } else if chance_of_at_least(size - slow, size) <= @rules.normal_level {
     :normal
