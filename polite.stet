@@ -86,8 +86,9 @@ InvalidBaseline is Shown {
   }
 }
 
-// The reports that await a verdict. Work is an F64 so that no total of it can overflow.
-type Trial { tally: Tally = Tally {}, work: F64 = 0.0, running_time: Duration = 0s }
+// A sign test that's under way: one kind's counted reports that await a verdict. Work is an F64 so
+// that no total of it can overflow.
+type OpenTest { tally: Tally = Tally {}, work: F64 = 0.0, running_time: Duration = 0s }
 
 // All that's kept about one kind of work.
 type Ledger {
@@ -95,9 +96,9 @@ type Ledger {
   // What was reported with no running time or with no work, and waits to be merged into the next.
   carried_work: F64 = 0.0,
   carried_time: Duration = 0s,
-  trial: Trial = Trial {},
+  open_test: OpenTest = OpenTest {},
 }
-  claim @trial.tally.size() < sign_test.max_reports and @trial.running_time >= 0s
+  claim @open_test.tally.size() < sign_test.max_reports and @open_test.running_time >= 0s
   claim @carried_time >= 0s
 
 // All that's kept about one task. It has a fixed size, and no call uses the heap.
@@ -188,7 +189,7 @@ pub fn Regulator.suspended_until(self) -> MonotonicTime? { @stopwatch.stopped_un
 pub fn Regulator.report(edit self, work: Size, now: MonotonicTime, kind: Kind = 0) -> Verdict?
     fails Refusal {
   spec before = old self
-  spec trial_before = before.ledgers[kind].trial
+  spec test_before = before.ledgers[kind].open_test
 
   claim fails == (now < before.stopwatch.latest or before.suspended_until() is not none)
   claim if fails { identical(self, before) }
@@ -198,13 +199,13 @@ pub fn Regulator.report(edit self, work: Size, now: MonotonicTime, kind: Kind = 
   claim if succeeds {
     match result {
       none => counts_at_most_one_more(
-        trial_before.tally,
-        @ledgers[kind].trial.tally.slow,
-        @ledgers[kind].trial.tally.normal,
+        test_before.tally,
+        @ledgers[kind].open_test.tally.slow,
+        @ledgers[kind].open_test.tally.normal,
       )
-      some(Verdict { evidence, .. }) => @ledgers[kind].trial.tally.size() == 0
+      some(Verdict { evidence, .. }) => @ledgers[kind].open_test.tally.size() == 0
         and counts_at_most_one_more(
-          trial_before.tally, evidence.slow_reports, evidence.normal_reports,
+          test_before.tally, evidence.slow_reports, evidence.normal_reports,
         )
     }
   }
@@ -213,7 +214,7 @@ pub fn Regulator.report(edit self, work: Size, now: MonotonicTime, kind: Kind = 
   spec tally = before.tally_with(work, now, kind)
   claim if succeeds {
     match result {
-      none => @ledgers[kind].trial.tally == tally
+      none => @ledgers[kind].open_test.tally == tally
       some(Verdict { evidence, .. }) => evidence.describes(tally, before, kind)
     }
   }
@@ -221,10 +222,10 @@ pub fn Regulator.report(edit self, work: Size, now: MonotonicTime, kind: Kind = 
   // A verdict comes when the caller's levels or time limit justify it, and no later. A report that
   // isn't counted ends nothing.
   spec time = before.time_of(now, kind)
-  spec test_time = trial_before.running_time + time
+  spec test_time = test_before.running_time + time
   claim if succeeds and result is some(verdict) { verdict.is_justified(@policy) }
-  claim if succeeds and tally == trial_before.tally { result is none }
-  claim if succeeds and tally != trial_before.tally {
+  claim if succeeds and tally == test_before.tally { result is none }
+  claim if succeeds and tally != test_before.tally {
     (result?.decision is some(:suspend(_)))
         == (tally.slow > tally.normal
           and (tally.chance() <= @policy.slow_level
@@ -236,25 +237,25 @@ pub fn Regulator.report(edit self, work: Size, now: MonotonicTime, kind: Kind = 
   // The only time that's added to the evidence is that since the last report, less any that was
   // spent suspended, and that of this kind's reports that were merged into this one.
   claim if succeeds and result is some(verdict) {
-    verdict.evidence.running_time == trial_before.running_time + time
+    verdict.evidence.running_time == test_before.running_time + time
       and @ledgers[kind].carried_time == 0s
-      and @ledgers[kind].trial.running_time == 0s
+      and @ledgers[kind].open_test.running_time == 0s
   }
 
   // With no verdict, that time waits for the next one, unless it went into learning the first pace.
   spec has_pace = before.pace_of(work, now, kind) is not none
-  spec time_on_trial = if has_pace and before.baseline(kind) is not none { time } else { 0s }
+  spec time_counted = if has_pace and before.baseline(kind) is not none { time } else { 0s }
   claim if succeeds and result is none {
     @ledgers[kind].carried_time == (if has_pace { 0s } else { time })
-      and @ledgers[kind].trial.running_time == trial_before.running_time + time_on_trial
+      and @ledgers[kind].open_test.running_time == test_before.running_time + time_counted
   }
 
   claim if succeeds { @stopwatch.latest == now and @stopwatch.counted == 0s }
 
-  // A suspension discards the other kinds' reports on trial, and nothing else touches those kinds.
+  // A suspension discards the other kinds' open tests, and nothing else touches those kinds.
   spec suspends = succeeds and result?.decision is some(:suspend(_))
   claim every other: Kind {
-    if other != kind and suspends { @ledgers[other].is_without_trial(before.ledgers[other]) }
+    if other != kind and suspends { @ledgers[other].is_without_open_test(before.ledgers[other]) }
   }
 
   claim every other: Kind {
@@ -357,8 +358,8 @@ pub fn Regulator.report(edit self, work: Size, now: MonotonicTime, kind: Kind = 
       @next_pause = min(pause * 2, @policy.max_pause)
       @stopwatch.stop(pause)
 
-      // The other kinds' reports on trial met the same contention, which this pause answers.
-      discard_trials(edit @ledgers)
+      // The other kinds' open tests met the same contention, which this pause answers.
+      discard_open_tests(edit @ledgers)
     }
     :normal => @next_pause = @policy.min_pause
     :inconclusive => {}
@@ -424,7 +425,7 @@ pub fn Regulator.relearn(edit self, kind: KindOrEvery = every_kind) {
       identical(@ledgers[other], Ledger {
         ..(old self).ledgers[other],
         learner: Learner.new(),
-        trial: Trial {},
+        open_test: OpenTest {},
       })
     } else {
       identical(@ledgers[other], (old self).ledgers[other])
@@ -483,20 +484,20 @@ fn Ledger.report(
   baseline = try known
   slow_above = baseline.slow_above(rules.tolerance_percent)
 
-  var trial = @trial
-  trial.tally.add(sample > slow_above)
-  trial.work += units
-  trial.running_time += running_time
-  is_at_time_limit = rules.test_time_limit is some(limit) and trial.running_time >= limit
-  finding = trial.tally.finding(rules.slow_level, rules.normal_level, is_at_time_limit) else {
-    @trial = trial
+  var open_test = @open_test
+  open_test.tally.add(sample > slow_above)
+  open_test.work += units
+  open_test.running_time += running_time
+  is_at_time_limit = rules.test_time_limit is some(limit) and open_test.running_time >= limit
+  finding = open_test.tally.finding(rules.slow_level, rules.normal_level, is_at_time_limit) else {
+    @open_test = open_test
     return none
   }
 
-  @trial = Trial {}
+  @open_test = OpenTest {}
   Verdict {
-    decision: @act_on(finding, trial.running_time, rules, next_pause),
-    evidence: trial.evidence(kind, baseline.pace, slow_above),
+    decision: @act_on(finding, open_test.running_time, rules, next_pause),
+    evidence: open_test.evidence(kind, baseline.pace, slow_above),
   }
 }
 
@@ -529,21 +530,21 @@ fn Ledger.act_on(
   }
 }
 
-fn discard_trials(edit ledgers: [Ledger; kind_count]) {
-  claim every kind: Kind { ledgers[kind].is_without_trial((old ledgers)[kind]) }
+fn discard_open_tests(edit ledgers: [Ledger; kind_count]) {
+  claim every kind: Kind { ledgers[kind].is_without_open_test((old ledgers)[kind]) }
 
   for edit ledger in ledgers {
     ledger.learner.discard()
-    ledger.trial = Trial {}
+    ledger.open_test = OpenTest {}
   }
 }
 
 fn Ledger.relearn(edit self) {
   @learner = Learner.new()
-  @trial = Trial {}
+  @open_test = OpenTest {}
 }
 
-fn Trial.evidence(self, kind: Kind, expected_pace: Pace, slow_above: Pace) -> Evidence {
+fn OpenTest.evidence(self, kind: Kind, expected_pace: Pace, slow_above: Pace) -> Evidence {
   Evidence {
     kind,
     slow_reports: @tally.slow,
@@ -566,7 +567,7 @@ internal spec fn Regulator.unreported_time(self) -> Duration { @stopwatch.counte
 
 // The running time of a kind's reports that no verdict has used.
 internal spec fn Regulator.unjudged_time(self, kind: Kind) -> Duration {
-  @ledgers[kind].trial.running_time + @ledgers[kind].carried_time
+  @ledgers[kind].open_test.running_time + @ledgers[kind].carried_time
 }
 
 // Whether it's running at `now` under these rules, with the shortest pause next and nothing to
@@ -578,14 +579,14 @@ spec fn Regulator.is_starting(self, now: MonotonicTime, rules: Policy) -> Bool {
     and @latest() == now
     and @unreported_time() == 0s
     and every kind: Kind {
-      @ledgers[kind].trial.tally.size() == 0 and @unjudged_time(kind) == 0s
+      @ledgers[kind].open_test.tally.size() == 0 and @unjudged_time(kind) == 0s
     }
 }
 
 // Whether it has lost the reports that awaited a verdict, and nothing else.
-spec fn Ledger.is_without_trial(self, before: Ledger) -> Bool {
-  @learner.is_without_trial(before.learner)
-    and identical(self, Ledger { ..before, learner: @learner, trial: Trial {} })
+spec fn Ledger.is_without_open_test(self, before: Ledger) -> Bool {
+  @learner.is_without_open_test(before.learner)
+    and identical(self, Ledger { ..before, learner: @learner, open_test: OpenTest {} })
 }
 
 // Whether two regulators differ only in what their clocks read.
@@ -644,7 +645,7 @@ internal spec fn Regulator.follows_rejection(
         or if pause is none {
           identical(@ledgers[other], start.ledgers[other])
         } else {
-          @ledgers[other].is_without_trial(start.ledgers[other])
+          @ledgers[other].is_without_open_test(start.ledgers[other])
         }
     }
 }
@@ -684,10 +685,13 @@ internal spec fn Regulator.knows_only_paces(
   @ledgers[kind].learner.is_within(quickest, slowest)
 }
 
-// Whether no slow report is on trial, and no work or time waits to be merged into the next report.
+// Whether no slow report awaits a verdict, and no work or time waits to be merged into the next
+// report.
 internal spec fn Regulator.has_clean_slate(self, kind: Kind) -> Bool {
   ledger = @ledgers[kind]
-  ledger.trial.tally.slow == 0 and identical(ledger.carried_work, 0.0) and ledger.carried_time == 0s
+  ledger.open_test.tally.slow == 0
+    and identical(ledger.carried_work, 0.0)
+    and ledger.carried_time == 0s
 }
 
 spec fn counts_at_most_one_more(before: Tally, slow: Int, normal: Int) -> Bool {
@@ -713,7 +717,7 @@ spec fn slowest_normal_pace(baseline: Baseline, rules: Policy) -> Pace {
 
 // A kind's counts that await a verdict, including a report that's made at `now`.
 internal spec fn Regulator.tally_with(self, work: Size, now: MonotonicTime, kind: Kind) -> Tally {
-  tally = @ledgers[kind].trial.tally
+  tally = @ledgers[kind].open_test.tally
   baseline = @baseline(kind) else return tally
   sample = @pace_of(work, now, kind) else return tally
   if sample > slowest_normal_pace(baseline, @policy) {

@@ -64,7 +64,7 @@ type Calibration { sorted: [F32; calibration_reports], size: u8 } where size < c
 
 type Proposal { pace: Pace, scatter: F64 }
 
-// `proposed` includes the reports that are on trial. It waits for their verdict, so that they're
+// `proposed` includes the reports of the open test. It waits for their verdict, so that they're
 // all judged against the same baseline, and so that contention isn't learned.
 type Tracking { accepted: Baseline, proposed: Proposal }
 
@@ -161,7 +161,7 @@ pub fn Learner.reject(edit self, pause: Duration) {
 
 // Forgets the reports since the last verdict, and holds nothing against the pace.
 pub fn Learner.discard(edit self) {
-  claim @is_without_trial(old self)
+  claim @is_without_open_test(old self)
 
   if edit @stage is :tracking(tracking) { tracking = Tracking.new(tracking.accepted) }
 }
@@ -244,8 +244,8 @@ pub spec fn Learner.is_back_at(self, baseline: Baseline) -> Bool {
     and tracking.accepted.normal_in_a_row == 0
 }
 
-// Whether it's what `before` would be if no report had been put on trial since its last verdict.
-pub spec fn Learner.is_without_trial(self, before: Learner) -> Bool {
+// Whether it's what `before` would be if no report had been counted since its last verdict.
+pub spec fn Learner.is_without_open_test(self, before: Learner) -> Bool {
   match before.baseline() {
     some(known) => identical(self, Learner.starting_from(known))
     none => identical(self, before)

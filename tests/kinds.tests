@@ -46,7 +46,7 @@ test "crowded kinds share one doubling pause, and each is charged with those tha
   expect task.regulator.baselines().map(baseline => baseline?.paused) == [5s, 2s, none, none]
 }
 
-test "a suspension discards another kind's reports on trial, and holds nothing against it" {
+test "a suspension discards another kind's open test, and holds nothing against it" {
   var task = usual_task()
   task.work(4, 60ms, kind: 1)
   task.work(5, 30ms, kind: 0)
@@ -90,7 +90,7 @@ test "neither an inconclusive verdict nor a task's own stop discards a kind's re
   expect task.history() == [(36, 0, :inconclusive), (37, 1, :suspend(1s))]
 }
 
-test "a normal verdict on one kind leaves another's reports on trial" {
+test "a normal verdict on one kind leaves another's open test" {
   var task = usual_task()
   task.work(4, 60ms, kind: 1)
   task.work(3, 10ms, kind: 0)

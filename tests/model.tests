@@ -16,7 +16,7 @@ type History {
   unmerged: List<Report> = [],
   first_reports: List<Report> = [],
   baseline: Baseline?,
-  on_trial: List<Report> = [],
+  open_test: List<Report> = [],
   // The decisions on it since its pace was last forgotten, in this run and earlier ones.
   decisions: List<Decision> = [],
 }
@@ -118,16 +118,16 @@ fn Model.report(edit self, work: Int, kind: Kind) -> Verdict? {
   baseline = try @kinds[kind].file(Report { work, micros })
   verdict = try @verdict(baseline, kind)
   @decisions.push(verdict.decision)
-  @kinds[kind].close_trial(baseline, verdict, @rules)
+  @kinds[kind].close_test(baseline, verdict, @rules)
   if verdict.decision is :suspend(pause) {
     @must_wait = pause.micros()
-    for edit history in @kinds { history.on_trial.clear() }
+    for edit history in @kinds { history.open_test.clear() }
   }
 
   verdict
 }
 
-// If this puts a report on trial, it returns the baseline to judge it by.
+// If this adds a report to the open test, it returns the baseline to judge it by.
 fn History.file(edit self, latest: Report) -> Baseline? {
   @unmerged.push(latest)
   report = sum_of(@unmerged)
@@ -140,16 +140,16 @@ fn History.file(edit self, latest: Report) -> Baseline? {
     return none
   }
 
-  @on_trial.push(report)
+  @open_test.push(report)
   baseline
 }
 
-fn History.close_trial(edit self, baseline: Baseline, verdict: Verdict, rules: Policy) {
+fn History.close_test(edit self, baseline: Baseline, verdict: Verdict, rules: Policy) {
   @decisions.push(verdict.decision)
 
   // A test is learned from if it ended as normal, and so did the 8 before it.
   if @decisions.last_items(9).all(decision => decision == :normal) {
-    var learned = baseline_after(baseline, @on_trial)
+    var learned = baseline_after(baseline, @open_test)
     if rules.drift_limit is some(percent) {
       learned.pace =
         within_limit(baseline.pace, learned.pace, percent, verdict.evidence.running_time)
@@ -158,7 +158,7 @@ fn History.close_trial(edit self, baseline: Baseline, verdict: Verdict, rules: P
     @baseline = learned
   }
 
-  @on_trial.clear()
+  @open_test.clear()
   paused = pauses_since_normal(@decisions, 9).sum(pause => pause.micros())
   is_at_limit = rules.relearn_after is some(limit) and paused >= limit.micros()
   if is_at_limit and verdict.decision is :suspend(_) { @relearn() }
@@ -170,10 +170,10 @@ fn Model.verdict(self, baseline: Baseline, kind: Kind) -> Verdict? {
     baseline.pace + baseline.pace * baseline.scatter,
   )
 
-  on_trial = @kinds[kind].on_trial
-  size = on_trial.size
-  slow = on_trial.count(report => report.pace() > slow_above)
-  total = sum_of(on_trial)
+  open_test = @kinds[kind].open_test
+  size = open_test.size
+  slow = open_test.count(report => report.pace() > slow_above)
+  total = sum_of(open_test)
   is_at_time_limit = @rules.test_time_limit is some(limit) and total.micros >= limit.micros()
   is_slow_at_time_limit = is_at_time_limit and slow > size - slow and slow != 1
   decision: Decision = if is_slow_at_time_limit
