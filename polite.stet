@@ -12,6 +12,8 @@ import ./core/policy
 import ./core/sign_test { Tally }
 import ./core/stopwatch { Stopwatch }
 
+part regulator/ledger, regulator/terms
+
 must not panic
 
 pub type Significance = sign_test.Significance
@@ -85,21 +87,6 @@ InvalidBaseline is Shown {
     "a baseline needs a finite pace above 0, a finite scatter of 0 or more, and counts that a run could have saved"
   }
 }
-
-// A sign test that's under way: one kind's counted reports that await a verdict. Work is an F64 so
-// that no total of it can overflow.
-type OpenTest { tally: Tally = Tally {}, work: F64 = 0.0, running_time: Duration = 0s }
-
-// All that's kept about one kind of work.
-type Ledger {
-  learner: Learner,
-  // What was reported with no running time or with no work, and waits to be merged into the next.
-  carried_work: F64 = 0.0,
-  carried_time: Duration = 0s,
-  open_test: OpenTest = OpenTest {},
-}
-  claim @open_test.tally.size() < sign_test.max_reports and @open_test.running_time >= 0s
-  claim @carried_time >= 0s
 
 // All that's kept about one task. It has a fixed size, and no call uses the heap.
 pub type Regulator {
@@ -436,318 +423,5 @@ pub fn Regulator.relearn(edit self, kind: KindOrEvery = every_kind) {
     for edit ledger in @ledgers { ledger.relearn() }
   } else {
     @ledgers[Int(kind)].relearn()
-  }
-}
-
-// Judges a report of this kind, and learns from it. It can't see the clock, or any other kind.
-fn Ledger.report(
-  edit self,
-  work: Size,
-  time: Duration,
-  kind: Kind,
-  rules: Policy,
-  next_pause: Duration,
-) -> Verdict? {
-  proved require time >= 0s
-  claim if result is some(verdict)
-      and rules.drift_limit is some(percent)
-      and (old self).learner.baseline() is some(known)
-      and @learner.baseline() is some(kept) {
-    pace.is_within_drift(
-      known.pace,
-      kept.pace,
-      F64(percent) / 100.0 * verdict.evidence.running_time.float_seconds(),
-    )
-  }
-
-  // The learned pace never leaves the range of this kind's reports.
-  spec units_in_all = old @carried_work + F64(work)
-  spec own_pace = F64((old @carried_time + time).micros()) / units_in_all
-  claim every quickest: Pace {
-    every slowest: Pace {
-      if pace.is_in_range(own_pace, quickest, slowest)
-          and (old self).learner.is_within(quickest, slowest) {
-        @learner.is_within(quickest, slowest)
-      }
-    }
-  }
-
-  @carried_work += F64(work)
-  @carried_time += time
-  if @carried_work == 0.0 or @carried_time == 0s { return none }
-
-  units = replace(edit @carried_work, 0.0)
-  running_time = replace(edit @carried_time, 0s)
-  sample = F64(running_time.micros()) / units
-  known = @learner.baseline()
-  @learner.observe(sample)
-  baseline = try known
-  slow_above = baseline.slow_above(rules.tolerance_percent)
-
-  var open_test = @open_test
-  open_test.tally.add(sample > slow_above)
-  open_test.work += units
-  open_test.running_time += running_time
-  is_at_time_limit = rules.test_time_limit is some(limit) and open_test.running_time >= limit
-  finding = open_test.tally.finding(rules.slow_level, rules.normal_level, is_at_time_limit) else {
-    @open_test = open_test
-    return none
-  }
-
-  @open_test = OpenTest {}
-  Verdict {
-    decision: @act_on(finding, open_test.running_time, rules, next_pause),
-    evidence: open_test.evidence(kind, baseline.pace, slow_above),
-  }
-}
-
-fn Ledger.act_on(
-  edit self,
-  finding: sign_test.Finding,
-  running_time: Duration,
-  rules: Policy,
-  pause: Duration,
-) -> Decision {
-  match finding {
-    :slow => {
-      @learner.reject(pause)
-      if rules.relearn_after is some(limit)
-          and @learner.baseline() is some(known)
-          and known.paused >= limit {
-        @relearn()
-      }
-
-      :suspend(pause)
-    }
-    :normal => {
-      @learner.accept(policy.max_drift(rules, running_time))
-      :normal
-    }
-    :inconclusive => {
-      @learner.reject(pause: 0s)
-      :inconclusive
-    }
-  }
-}
-
-fn discard_open_tests(edit ledgers: [Ledger; kind_count]) {
-  claim every kind: Kind { ledgers[kind].is_without_open_test((old ledgers)[kind]) }
-
-  for edit ledger in ledgers {
-    ledger.learner.discard()
-    ledger.open_test = OpenTest {}
-  }
-}
-
-fn Ledger.relearn(edit self) {
-  @learner = Learner.new()
-  @open_test = OpenTest {}
-}
-
-fn OpenTest.evidence(self, kind: Kind, expected_pace: Pace, slow_above: Pace) -> Evidence {
-  Evidence {
-    kind,
-    slow_reports: @tally.slow,
-    normal_reports: @tally.normal,
-    chance: @tally.chance(),
-    expected_pace,
-    slow_above,
-    observed_pace: F64(@running_time.micros()) / @work,
-    running_time: @running_time,
-  }
-}
-
-// The claims above are written in terms of these definitions, which are never compiled.
-
-// The latest time that the regulator was given.
-internal spec fn Regulator.latest(self) -> MonotonicTime { @stopwatch.latest }
-
-// The running time up to `latest` that no report has claimed for its kind.
-internal spec fn Regulator.unreported_time(self) -> Duration { @stopwatch.counted }
-
-// The running time of a kind's reports that no verdict has used.
-internal spec fn Regulator.unjudged_time(self, kind: Kind) -> Duration {
-  @ledgers[kind].open_test.running_time + @ledgers[kind].carried_time
-}
-
-// Whether it's running at `now` under these rules, with the shortest pause next and nothing to
-// judge.
-spec fn Regulator.is_starting(self, now: MonotonicTime, rules: Policy) -> Bool {
-  identical(@policy, rules)
-    and @next_pause == rules.min_pause
-    and @suspended_until() is none
-    and @latest() == now
-    and @unreported_time() == 0s
-    and every kind: Kind {
-      @ledgers[kind].open_test.tally.size() == 0 and @unjudged_time(kind) == 0s
-    }
-}
-
-// Whether it has lost the reports that awaited a verdict, and nothing else.
-spec fn Ledger.is_without_open_test(self, before: Ledger) -> Bool {
-  @learner.is_without_open_test(before.learner)
-    and identical(self, Ledger { ..before, learner: @learner, open_test: OpenTest {} })
-}
-
-// Whether two regulators differ only in what their clocks read.
-internal spec fn Regulator.is_like(self, other: Regulator) -> Bool {
-  identical(self, Regulator { ..other, stopwatch: @stopwatch })
-    and @stopwatch.counted == other.stopwatch.counted
-    and (@suspended_until() is none) == (other.suspended_until() is none)
-}
-
-// Whether two regulators differ only in what they hold about kinds other than this one.
-internal spec fn Regulator.agrees_on(self, kind: Kind, other: Regulator) -> Bool {
-  identical(self, Regulator { ..other, ledgers: @ledgers })
-    and identical(@ledgers[kind], other.ledgers[kind])
-}
-
-// Whether it's what `limited` would be with no test time limit.
-internal spec fn Regulator.is_without_limit(self, limited: Regulator) -> Bool {
-  identical(self, Regulator {
-    ..limited,
-    policy: Policy { ..limited.policy, test_time_limit: none },
-  })
-}
-
-// Whether two regulators differ only in their clocks and in this kind's reports that await a
-// verdict.
-internal spec fn Regulator.has_same_past(self, other: Regulator, kind: Kind) -> Bool {
-  identical(@policy, other.policy)
-    and identical(@baseline(kind), other.baseline(kind))
-    and @next_pause == other.next_pause
-    and every rest: Kind {
-      rest == kind or identical(@ledgers[rest], other.ledgers[rest])
-    }
-}
-
-// Whether it's what `start` becomes when a test of this kind earns a pause, or with none, is
-// inconclusive. Nothing here depends on the test's reports.
-internal spec fn Regulator.follows_rejection(
-  self,
-  start: Regulator,
-  kind: Kind,
-  pause: Duration?,
-) -> Bool {
-  known = start.baseline(kind) else return false
-  doubted = Baseline { ..known, paused: known.paused + (pause else 0s), normal_in_a_row: 0 }
-  is_dropped =
-    pause is not none and start.policy.relearn_after is some(limit) and doubted.paused >= limit
-  learner = if is_dropped { Learner.new() } else { Learner.starting_from(doubted) }
-  identical(@policy, start.policy)
-    and identical(@ledgers[kind], Ledger { learner })
-    and @unreported_time() == 0s
-    and (@suspended_until() is none) == (pause is none)
-    and @next_pause
-      == (if pause is some(length) { min(length * 2, @policy.max_pause) } else { start.next_pause })
-    and every other: Kind {
-      other == kind
-        or if pause is none {
-          identical(@ledgers[other], start.ledgers[other])
-        } else {
-          @ledgers[other].is_without_open_test(start.ledgers[other])
-        }
-    }
-}
-
-// Whether it has a pace, and would save these counts with it.
-internal spec fn Regulator.has_counts(
-  self,
-  kind: Kind,
-  paused: Duration,
-  normal_in_a_row: Int,
-) -> Bool {
-  @baseline(kind) is some(known)
-    and known.paused == paused
-    and known.normal_in_a_row == normal_in_a_row
-}
-
-spec fn is_restorable(baseline: Baseline) -> Bool {
-  has_usable_pace(baseline) and has_possible_counts(baseline)
-}
-
-internal spec fn has_usable_pace(baseline: Baseline) -> Bool {
-  0.0 < baseline.pace < F64.infinity() and 0.0 <= baseline.scatter < F64.infinity()
-}
-
-// The ninth normal verdict in a row clears the pauses, so no run saves both.
-internal spec fn has_possible_counts(baseline: Baseline) -> Bool {
-  (baseline.paused >= 0s and 0 <= baseline.normal_in_a_row <= 8)
-    or (baseline.paused == 0s and baseline.normal_in_a_row == 9)
-}
-
-internal spec fn Regulator.knows_only_paces(
-  self,
-  quickest: Pace,
-  slowest: Pace,
-  kind: Kind,
-) -> Bool {
-  @ledgers[kind].learner.is_within(quickest, slowest)
-}
-
-// Whether no slow report awaits a verdict, and no work or time waits to be merged into the next
-// report.
-internal spec fn Regulator.has_clean_slate(self, kind: Kind) -> Bool {
-  ledger = @ledgers[kind]
-  ledger.open_test.tally.slow == 0
-    and identical(ledger.carried_work, 0.0)
-    and ledger.carried_time == 0s
-}
-
-spec fn counts_at_most_one_more(before: Tally, slow: Int, normal: Int) -> Bool {
-  slow >= before.slow and normal >= before.normal and slow + normal <= before.size() + 1
-}
-
-// The running time of a report that's made at `now`, with that of any that are merged into it.
-spec fn Regulator.time_of(self, now: MonotonicTime, kind: Kind) -> Duration {
-  @ledgers[kind].carried_time + (@stopwatch.counted + (now - @stopwatch.latest))
-}
-
-// The pace of a report that's made at `now`, or none if it has to be merged into the next.
-internal spec fn Regulator.pace_of(self, work: Size, now: MonotonicTime, kind: Kind) -> Pace? {
-  units = @ledgers[kind].carried_work + F64(work)
-  time = @time_of(now, kind)
-  if units == 0.0 or time == 0s { none } else { F64(time.micros()) / units }
-}
-
-spec fn slowest_normal_pace(baseline: Baseline, rules: Policy) -> Pace {
-  tolerated = baseline.pace * F64(rules.tolerance_percent) / 100.0
-  baseline.pace + max(tolerated, baseline.pace * baseline.scatter)
-}
-
-// A kind's counts that await a verdict, including a report that's made at `now`.
-internal spec fn Regulator.tally_with(self, work: Size, now: MonotonicTime, kind: Kind) -> Tally {
-  tally = @ledgers[kind].open_test.tally
-  baseline = @baseline(kind) else return tally
-  sample = @pace_of(work, now, kind) else return tally
-  if sample > slowest_normal_pace(baseline, @policy) {
-    Tally { ..tally, slow: tally.slow + 1 }
-  } else {
-    Tally { ..tally, normal: tally.normal + 1 }
-  }
-}
-
-spec fn Evidence.describes(self, tally: Tally, judge: Regulator, kind: Kind) -> Bool {
-  judge.baseline(kind) is some(baseline)
-    and @kind == kind
-    and @slow_reports == tally.slow
-    and @normal_reports == tally.normal
-    and identical(@chance, tally.chance())
-    and identical(@expected_pace, baseline.pace)
-    and identical(@slow_above, slowest_normal_pace(baseline, judge.policy))
-}
-
-spec fn is_at_time_limit(running_time: Duration, rules: Policy) -> Bool {
-  rules.test_time_limit is some(limit) and running_time >= limit
-}
-
-spec fn Verdict.is_justified(self, rules: Policy) -> Bool {
-  Evidence { slow_reports, normal_reports, chance, running_time, .. } = @evidence
-  match @decision {
-    :suspend(_) => slow_reports >= 2
-      and slow_reports > normal_reports
-      and (chance <= rules.slow_level or is_at_time_limit(running_time, rules))
-    :normal => normal_reports > slow_reports and chance <= rules.normal_level
-    :inconclusive => slow_reports + normal_reports == 32
   }
 }
