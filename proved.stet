@@ -1,6 +1,9 @@
-// Laws about several calls. This file is only here for its proofs, and users can't import it.
+// What the regulator promises about several calls. Each function here is one law, which makes those
+// calls and is proved to return true. Its types and helpers are in proofs/. Users can't import it.
 import ./core/pace { Baseline, is_in_range, is_near_range }
 import ./polite { Baselines, Decision, InvalidBaseline, Kind, Pace, Policy, Regulator, Verdict }
+
+part proofs/histories, proofs/lemmas
 
 // Whatever came before a verdict, the one report of its kind that follows it can't suspend the
 // task. After a suspension, nor can one of any other kind.
@@ -60,41 +63,6 @@ pub fn time_limit_only_brings_on_pauses(
     and evidence.running_time >= limit
     and evidence.slow_reports > max(evidence.normal_reports, 1)
   proof_only(identical(verdict, usual_verdict) or is_brought_on)
-}
-
-// However long a task was suspended, its next report gets the same verdict and the same evidence.
-pub fn length_of_suspension_is_ignored(
-  suspended: Regulator,
-  early: MonotonicTime,
-  late: MonotonicTime,
-  work: Size,
-  kind: Kind,
-  running_time: Duration,
-) -> ProofOnly<Bool> {
-  // The clock stops at the end of its range, 18,000 years from now.
-  require early <= late, running_time >= 0s, late + running_time < MonotonicTime.distant_future()
-  claim if succeeds { result }
-
-  var prompt = copy suspended, delayed = copy suspended
-  prompt.resume(early)
-  delayed.resume(late)
-  prompt_verdict = prompt.report(work, early + running_time, kind)
-  delayed_verdict = delayed.report(work, late + running_time, kind)
-  proof_only(
-    identical(prompt_verdict, delayed_verdict)
-      and identical(prompt.baselines(), delayed.baselines())
-  )
-}
-
-pub type Call = report(Size, Kind) | suspend | resume | relearn(Kind?) | restart(Policy)
-
-// Ends a run, and starts the next from what it saved, as README.md shows.
-fn next_run(last: Regulator, now: MonotonicTime, rules: Policy) -> Regulator {
-  claim if succeeds {
-    every kind: Kind { identical(result.baseline(kind), last.baseline(kind)) }
-  }
-
-  Regulator.with_baselines(now, last.baselines(), rules)
 }
 
 // Whatever a caller does, a verdict's running time is exactly how long the caller let the task run
@@ -231,19 +199,6 @@ pub fn unconfirmed_pace_is_dropped_at_the_limit(
   true
 }
 
-// A stretch of running. It ends in a report of its work, or with none, in a call of `suspend`.
-// If it relearns first, that's of `relearned`, or with none, of every kind.
-pub data Stint {
-  relearns_first: Bool,
-  relearned: Kind? = none,
-  running_time: Duration,
-  work: Size?,
-  kind: Kind = 0,
-} where running_time >= 0s
-
-// A stint that two tasks both run, and how long each waits before it if it's suspended.
-pub data SharedStint { stint: Stint, waits: (Duration, Duration) }
-
 // However long each suspension lasts, every later verdict, its evidence and the baselines are the
 // same. This fails only if a call is refused, as when a wait is shorter than its pause, or if the
 // clock runs out.
@@ -257,8 +212,6 @@ pub fn suspensions_never_change_a_verdict(
   var first = Task { regulator, now }, second = Task { regulator, now }
   share_a_future(edit first, edit second, future)
 }
-
-pub data Report { work: Size, at: MonotonicTime }
 
 // Two tasks start alike, and are each suspended on one kind's reports of their own, or each reach
 // an inconclusive verdict. Whatever those reports were, every later verdict and baseline is the
@@ -280,36 +233,6 @@ pub fn rejected_reports_are_never_learned(
   var first = copy first_task, second = copy second_task
   share_a_future(edit first, edit second, future)
 }
-
-pub data NotRejectedAlike {}
-
-fn try_until_verdict(start: Regulator, kind: Kind, reports: [Report]) -> (Task, Decision) {
-  proved require start.baseline(kind) is not none
-  claim if succeeds {
-    (task, decision) = result
-    task.now == task.regulator.latest() and match decision {
-      :suspend(pause) => task.regulator.follows_rejection(start, kind, pause)
-      :inconclusive => task.regulator.follows_rejection(start, kind, none)
-      :normal => true
-    }
-  }
-
-  var regulator = copy start
-  for Report { work, at } in reports {
-    invariant regulator.has_same_past(start, kind)
-
-    if regulator.report(work, at, kind) is some(verdict) {
-      return (Task { regulator, now: at }, verdict.decision)
-    }
-  }
-
-  fail NotRejectedAlike {}
-}
-
-pub data Batch { work: Size, running_time: Duration, kind: Kind }
-  where work > 0 and running_time > 0s
-
-spec fn Batch.pace(self) -> Pace { F64(@running_time.micros()) / F64(@work) }
 
 // Under any policy, a kind whose paces differ by no more than nine tenths of the tolerance never
 // gets the task suspended, whatever the other kinds do. So a task whose kinds are all steady never
@@ -364,84 +287,4 @@ pub fn steady_task_is_never_suspended(
   }
 
   true
-}
-
-proof fn pace_is_its_own(regulator: Regulator, batch: Batch, now: MonotonicTime) {
-  require regulator.has_clean_slate(batch.kind), regulator.unreported_time() == 0s
-  require now - regulator.latest() == batch.running_time
-  claim identical(regulator.pace_of(batch.work, now, batch.kind), batch.pace())
-}
-
-proof fn tolerance_covers(
-  baseline: Baseline,
-  percent: Int,
-  sample: Pace,
-  quickest: Pace,
-  slowest: Pace,
-) {
-  require percent >= 1, slowest <= quickest * (1.0 + 0.009 * F64(percent))
-  require is_in_range(sample, quickest, slowest), is_near_range(baseline.pace, quickest, slowest)
-  claim not (sample > baseline.slow_above(percent))
-}
-
-// Whether the tasks have the same verdict and the same baselines after each stint.
-fn share_a_future(edit first: Task, edit second: Task, future: [SharedStint]) -> ProofOnly<Bool> {
-  proved require first.is_like(second)
-  claim if succeeds { result }
-
-  var agreed: ProofOnly<Bool> = proof_only(true)
-  for SharedStint { stint, waits } in future {
-    invariant agreed and first.is_like(second)
-
-    first.run(stint, waits.0)
-    second.run(stint, waits.1)
-    (first_verdict, second_verdict) = end_stint(edit first, edit second, stint)
-    agreed = proof_only(
-      agreed
-        and identical(first_verdict, second_verdict)
-        and identical(first.regulator.baselines(), second.regulator.baselines())
-    )
-  }
-
-  agreed
-}
-
-type Task { regulator: Regulator, now: MonotonicTime }
-
-spec fn Task.is_like(self, other: Task) -> Bool {
-  @regulator.is_like(other.regulator)
-    and @now - @regulator.latest() == other.now - other.regulator.latest()
-}
-
-pub data EndOfClock {}
-
-// Runs a stint up to the call that ends it.
-fn Task.run(edit self, stint: Stint, wait: Duration) {
-  if @regulator.suspended_until() is not none {
-    @now += wait
-    @regulator.resume(@now)
-  }
-
-  if stint.relearns_first {
-    if stint.relearned is some(named) { @regulator.relearn(named) } else { @regulator.relearn() }
-  }
-
-  @now += stint.running_time
-  if @now == MonotonicTime.distant_future() { fail EndOfClock {} }
-}
-
-// Ends a stint that both tasks have run, and returns their verdicts.
-fn end_stint(edit first: Task, edit second: Task, stint: Stint) -> (Verdict?, Verdict?) {
-  proved require first.is_like(second)
-  claim if succeeds { identical(result.0, result.1) and first.is_like(second) }
-
-  work = stint.work else {
-    first.regulator.suspend(first.now)
-    second.regulator.suspend(second.now)
-    return (none, none)
-  }
-
-  first_verdict = first.regulator.report(work, first.now, stint.kind)
-  second_verdict = second.regulator.report(work, second.now, stint.kind)
-  (first_verdict, second_verdict)
 }
