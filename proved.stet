@@ -1,7 +1,9 @@
 // What the regulator promises about several calls. Each function here is one law, which makes those
 // calls and is proved to return true. Its types and helpers are in proofs/. Users can't import it.
 import ./core/pace { Baseline, is_in_range, is_near_range }
-import ./polite { Baselines, Decision, InvalidBaseline, Kind, Pace, Policy, Regulator, Verdict }
+import ./polite {
+  Baselines, Decision, InvalidBaseline, Kind, Pace, Policy, Refusal, Regulator, Verdict,
+}
 
 part proofs/histories, proofs/lemmas
 
@@ -9,20 +11,20 @@ part proofs/histories, proofs/lemmas
 // task. After a suspension, nor can one of any other kind.
 pub fn one_report_never_suspends(
   edit regulator: Regulator,
-  work: (Size, Size),
-  kinds: (Kind, Kind),
+  first: Report,
+  second: Report,
   times: [MonotonicTime; 3],
 ) -> Bool {
   claim if succeeds { result }
 
-  if regulator.report(work.0, times[0], kinds.0) is none { return true }
+  if regulator.report(first.work, times[0], first.kind) is none { return true }
   if regulator.suspended_until() is not none {
     regulator.resume(times[1])
-  } else if kinds.0 != kinds.1 {
+  } else if first.kind != second.kind {
     return true
   }
 
-  _ = regulator.report(work.1, times[2], kinds.1)
+  _ = regulator.report(second.work, times[2], second.kind)
   regulator.suspended_until() is none
 }
 
@@ -33,14 +35,14 @@ pub fn other_kinds_are_ignored(
   edit first: Regulator,
   edit second: Regulator,
   report: Report,
-  kind: Kind,
+  now: MonotonicTime,
 ) -> ProofOnly<Bool> {
-  proved require first.agrees_on(kind, second)
+  proved require first.agrees_on(report.kind, second)
   claim if succeeds { result }
 
-  first_verdict = first.report(report.work, report.at, kind)
-  second_verdict = second.report(report.work, report.at, kind)
-  proof_only(identical(first_verdict, second_verdict) and first.agrees_on(kind, second))
+  first_verdict = first.report(report.work, now, report.kind)
+  second_verdict = second.report(report.work, now, report.kind)
+  proof_only(identical(first_verdict, second_verdict) and first.agrees_on(report.kind, second))
 }
 
 // A test time limit changes a report's verdict in only one way. Where there would have been none,
@@ -50,13 +52,13 @@ pub fn time_limit_only_brings_on_pauses(
   edit limited: Regulator,
   edit unlimited: Regulator,
   report: Report,
-  kind: Kind,
+  now: MonotonicTime,
 ) -> ProofOnly<Bool> {
   proved require unlimited.is_without_limit(limited)
   claim if succeeds { result }
 
-  verdict = limited.report(report.work, report.at, kind)
-  usual_verdict = unlimited.report(report.work, report.at, kind)
+  verdict = limited.report(report.work, now, report.kind)
+  usual_verdict = unlimited.report(report.work, now, report.kind)
   is_brought_on = usual_verdict?.decision is (none | some(:inconclusive))
     and verdict is some(Verdict { decision: :suspend(_), evidence })
     and limited.policy.test_time_limit is some(limit)
@@ -86,9 +88,9 @@ pub fn only_running_time_is_counted(
       regulator.unjudged_time(watched) == ran and regulator.baseline(watched) is not none
     }
 
+    verdict = call.make(edit regulator, now) catch _ { continue }
     match call {
-      :report(work, kind) => {
-        verdict = regulator.report(work, now, kind) catch _ { continue }
+      :report(Report { kind, .. }) => {
         if kind == watched { ran += unreported + (now - latest) }
         unreported = 0s
         is_running = verdict?.decision is not some(:suspend(_))
@@ -104,21 +106,16 @@ pub fn only_running_time_is_counted(
         }
       }
       :suspend => {
-        regulator.suspend(now) catch _ { continue }
         if is_running { unreported += now - latest }
         is_running = false
       }
-      :resume => {
-        regulator.resume(now) catch _ { continue }
-        is_running = true
-      }
-      :relearn(kind) => {
-        if kind is some(named) { regulator.relearn(named) } else { regulator.relearn() }
-        if kind is none or kind == watched { is_exact = false }
+      :resume => is_running = true
+      :relearn(kind) if kind != watched => continue
+      :relearn(_) | :relearn_all => {
+        is_exact = false
         continue
       }
-      :restart(next_rules) => {
-        regulator = next_run(regulator, now, next_rules) catch _ { continue }
+      :restart(_) => {
         unreported = 0s
         ran = 0s
         is_running = true
@@ -151,29 +148,24 @@ pub fn unconfirmed_pace_is_dropped_at_the_limit(
     invariant (regulator.baseline(watched)?.paused else 0s) == paused
     invariant (regulator.baseline(watched)?.normal_in_a_row else 9) == passed
 
+    // The prover doesn't reliably find this one for itself.
+    invariant 0 <= passed <= 9 and (passed < 9 or paused == 0s)
+
     knew_pace = regulator.baseline(watched) is not none
-    var verdict: Verdict? = none
+    verdict = call.make(edit regulator, now) catch Refusal(_) { continue }
     match call {
-      :report(work, kind) if kind != watched => {
-        _ = regulator.report(work, now, kind) catch _ { continue }
+      :report(Report { kind, .. }) | :relearn(kind) if kind != watched => {
         if knew_pace != (regulator.baseline(watched) is not none) { return false }
         continue
       }
-      :report(work, _) => verdict = regulator.report(work, now, watched) catch _ { continue }
-      :suspend => regulator.suspend(now) catch _ { continue }
-      :resume => regulator.resume(now) catch _ { continue }
-      :relearn(kind) => {
-        if kind is some(named) { regulator.relearn(named) } else { regulator.relearn() }
-        if kind is none or kind == watched {
-          paused = 0s
-          passed = 9
-        }
-
+      :report(_) | :suspend | :resume => {}
+      :relearn(_) | :relearn_all => {
+        paused = 0s
+        passed = 9
         continue
       }
       :restart(next_rules) => {
         rules = next_rules
-        regulator = next_run(regulator, now, rules)
         continue
       }
     }
@@ -205,7 +197,7 @@ pub fn unconfirmed_pace_is_dropped_at_the_limit(
 pub fn suspensions_never_change_a_verdict(
   regulator: Regulator,
   now: MonotonicTime,
-  future: [SharedStint],
+  future: [Stint],
 ) -> ProofOnly<Bool> {
   claim if succeeds { result }
 
@@ -219,15 +211,15 @@ pub fn suspensions_never_change_a_verdict(
 pub fn rejected_reports_are_never_learned(
   regulator: Regulator,
   kind: Kind,
-  first_reports: [Report],
-  second_reports: [Report],
-  future: [SharedStint],
+  first_reports: [(MonotonicTime, Report)],
+  second_reports: [(MonotonicTime, Report)],
+  future: [Stint],
 ) -> ProofOnly<Bool> {
   require regulator.baseline(kind) is not none
   claim if succeeds { result }
 
-  (first_task, first_decision) = try_until_verdict(regulator, kind, first_reports)
-  (second_task, second_decision) = try_until_verdict(regulator, kind, second_reports)
+  (first_task, first_decision) = report_until_verdict(regulator, kind, first_reports)
+  (second_task, second_decision) = report_until_verdict(regulator, kind, second_reports)
   if first_decision != second_decision or first_decision == :normal { fail NotRejectedAlike {} }
 
   var first = copy first_task, second = copy second_task
@@ -240,33 +232,35 @@ pub fn rejected_reports_are_never_learned(
 pub fn steady_task_is_never_suspended(
   start: MonotonicTime,
   rules: Policy,
-  batches: [Batch],
+  reports: [(Duration, Report)],
   steady: Kind,
   quickest: Pace,
   slowest: Pace,
 ) -> Bool {
   proved require slowest <= quickest * (1.0 + 0.009 * F64(rules.tolerance_percent))
-  proved require every batch in batches {
-    batch.kind != steady or is_in_range(batch.pace(), quickest, slowest)
+  proved require every (running_time, report) in reports {
+    report.work > 0
+      and running_time > 0s
+      and (report.kind != steady or is_in_range(report.pace(running_time), quickest, slowest))
   }
 
   claim if succeeds { result } else { fails EndOfClock }
 
   var regulator = Regulator.new(start, rules), now = start
-  for batch in batches {
+  for (running_time, report) in reports {
     invariant identical(regulator.policy, rules)
     invariant regulator.knows_only_paces(quickest, slowest, steady)
 
-    // Nothing is carried into this report, so its pace is its batch's own.
+    // Nothing is carried into this report, so its pace is its own.
     invariant regulator.has_clean_slate(steady) and regulator.suspended_until() is none
 
     // The regulator has been told of all the time so far.
     invariant regulator.latest() == now and regulator.unreported_time() == 0s
 
-    now += batch.running_time
+    now += running_time
     if now == MonotonicTime.distant_future() { fail EndOfClock {} }
-    if batch.kind != steady {
-      _ = regulator.report(batch.work, now, batch.kind)
+    if report.kind != steady {
+      _ = regulator.report(report.work, now, report.kind)
       if regulator.suspended_until() is some(end) {
         now = end
         regulator.resume(now)
@@ -275,14 +269,20 @@ pub fn steady_task_is_never_suspended(
       continue
     }
 
-    prove is_in_range(batch.pace(), quickest, slowest)
-    proof pace_is_its_own(regulator, batch, now)
+    prove is_in_range(report.pace(running_time), quickest, slowest)
+    proof pace_is_its_own(regulator, report, running_time, now)
     if regulator.baseline(steady) is some(baseline) {
-      proof tolerance_covers(baseline, rules.tolerance_percent, batch.pace(), quickest, slowest)
+      proof tolerance_covers(
+        baseline,
+        rules.tolerance_percent,
+        report.pace(running_time),
+        quickest,
+        slowest,
+      )
     }
 
-    prove regulator.tally_with(batch.work, now, steady).slow == 0
-    _ = regulator.report(batch.work, now, steady)
+    prove regulator.tally_with(report.work, now, steady).slow == 0
+    _ = regulator.report(report.work, now, steady)
     if regulator.suspended_until() is not none { return false }
   }
 

@@ -6,17 +6,25 @@ fn from_10ms(rules: Policy = Policy {}) -> Regulator {
   Regulator.with_baseline(start, baseline_10ms, rules)
 }
 
-// Three pauses, a suspension of the task's own, and then enough normal verdicts to learn from.
-fn eventful_future() -> List<SharedStint> {
-  slow = Stint { relearns_first: false, running_time: 30ms, work: 1 }
-  stints = List.filled(15, slow)
-    + [Stint { ..slow, work: none }]
-    + List.filled(40, Stint { ..slow, work: 3 })
-  stints.map(stint => SharedStint { stint, waits: (64s, 24h) })
+// Three pauses, a suspension of the task's own, and then enough normal verdicts to learn from. The
+// reports name this many kinds in turn.
+fn eventful_future(kinds: Int = 1) -> List<Stint> {
+  List.filled_by(56, n => {
+    report = Report { work: if n < 15 { 1 } else { 3 }, kind: n % kinds }
+    stint_ending_in(if n == 15 { :suspend } else { :report(report) })
+  })
 }
+
+fn stint_ending_in(call: Call) -> Stint { Stint { waits: (64s, 24h), running_time: 30ms, call } }
 
 test "the law about suspensions covers a history with several" {
   expect suspensions_never_change_a_verdict(from_10ms(), start, eventful_future()) succeeds
+}
+
+test "the law about suspensions covers a history with relearning or a restart" {
+  call = each(Call.relearn(0), Call.relearn_all, Call.restart(Policy {}))
+  future = eventful_future() + [stint_ending_in(call)] + eventful_future()
+  expect suspensions_never_change_a_verdict(from_10ms(), start, future) succeeds
 }
 
 test "the laws cover pauses that a test time limit causes" {
@@ -31,24 +39,21 @@ test "the laws cover pauses that a test time limit causes" {
 
 test "the laws cover histories that mix kinds" {
   regulator = Regulator.with_baselines(start, [baseline_10ms, baseline_10ms, none, none])
-  var future = eventful_future()
-  for n, edit shared in future { shared.stint.kind = n % 3 }
-  expect suspensions_never_change_a_verdict(regulator, start, future) succeeds
+  expect suspensions_never_change_a_verdict(regulator, start, eventful_future(kinds: 3)) succeeds
 
   // Kind 1 is steady, while kind 0 slows down and gets the task suspended.
-  batches = List.filled_by(200, n => Batch {
-    work: 1,
-    running_time: if n % 2 == 0 and n > 100 { 30ms } else { 10ms },
-    kind: n % 2,
+  reports = List.filled_by(200, n => {
+    running_time = if n % 2 == 0 and n > 100 { 30ms } else { 10ms }
+    (running_time, Report { work: 1, kind: n % 2 })
   })
 
-  expect steady_task_is_never_suspended(start, Policy {}, batches, 1, 10_000.0, 10_000.0)
+  expect steady_task_is_never_suspended(start, Policy {}, reports, 1, 10_000.0, 10_000.0)
 }
 
-fn alternating(even_time: Duration, odd_time: Duration) -> List<Report> {
-  List.filled_by(32, n => Report {
-    work: 1,
-    at: start + even_time * (n / 2 + 1) + odd_time * ((n + 1) / 2),
+fn alternating(even_time: Duration, odd_time: Duration) -> List<(MonotonicTime, Report)> {
+  List.filled_by(32, n => {
+    now = start + even_time * (n / 2 + 1) + odd_time * ((n + 1) / 2)
+    (now, Report { work: 1, kind: 0 })
   })
 }
 

@@ -2,31 +2,52 @@
 
 part of proved
 
-pub data Report { work: Size, at: MonotonicTime }
+// A history gives each report, or other call, beside its time or the running time before it.
+pub data Report { work: Size, kind: Kind }
 
-pub data Batch { work: Size, running_time: Duration, kind: Kind }
-  where work > 0 and running_time > 0s
+spec fn Report.pace(self, running_time: Duration) -> Pace {
+  F64(running_time.micros()) / F64(@work)
+}
 
-spec fn Batch.pace(self) -> Pace { F64(@running_time.micros()) / F64(@work) }
+pub type Call =
+  | report(Report)
+  | suspend
+  | resume
+  | relearn(Kind)
+  | relearn_all
+  // Ends a run, and starts the next from what it saved, as README.md shows.
+  | restart(Policy)
 
-pub type Call = report(Size, Kind) | suspend | resume | relearn(Kind?) | restart(Policy)
+// A stretch of running that two tasks share, and the call that ends it. Each has its own wait
+// before it, if it's suspended.
+pub data Stint { waits: (Duration, Duration), running_time: Duration, call: Call }
+  where running_time >= 0s
 
-// A stretch of running. It ends in a report of its work, or with none, in a call of `suspend`.
-// If it relearns first, that's of `relearned`, or with none, of every kind.
-pub data Stint {
-  relearns_first: Bool,
-  relearned: Kind? = none,
-  running_time: Duration,
-  work: Size?,
-  kind: Kind = 0,
-} where running_time >= 0s
-
-// A stint that two tasks both run, and how long each waits before it if it's suspended.
-pub data SharedStint { stint: Stint, waits: (Duration, Duration) }
-
+// A law fails with one of these for a history that it says nothing about.
 pub data EndOfClock {}
-
 pub data NotRejectedAlike {}
+
+fn Call.make(self, edit regulator: Regulator, now: MonotonicTime) -> Verdict? {
+  match self {
+    :report(Report { work, kind }) => return regulator.report(work, now, kind)
+    :suspend => regulator.suspend(now)
+    :resume => regulator.resume(now)
+    :relearn(kind) => regulator.relearn(kind)
+    :relearn_all => regulator.relearn()
+    :restart(rules) => regulator = next_run(regulator, now, rules)
+  }
+
+  none
+}
+
+fn next_run(last: Regulator, now: MonotonicTime, rules: Policy) -> Regulator {
+  claim if succeeds { result.starts_from(last.baselines(), now, rules) }
+  claim if succeeds {
+    every kind: Kind { identical(result.baseline(kind), last.baseline(kind)) }
+  }
+
+  Regulator.with_baselines(now, last.baselines(), rules)
+}
 
 type Task { regulator: Regulator, now: MonotonicTime }
 
@@ -35,16 +56,12 @@ spec fn Task.is_like(self, other: Task) -> Bool {
     and @now - @regulator.latest() == other.now - other.regulator.latest()
 }
 
-// Ends a run, and starts the next from what it saved, as README.md shows.
-fn next_run(last: Regulator, now: MonotonicTime, rules: Policy) -> Regulator {
-  claim if succeeds {
-    every kind: Kind { identical(result.baseline(kind), last.baseline(kind)) }
-  }
-
-  Regulator.with_baselines(now, last.baselines(), rules)
-}
-
-fn try_until_verdict(start: Regulator, kind: Kind, reports: [Report]) -> (Task, Decision) {
+// Makes reports of this kind until there's a verdict.
+fn report_until_verdict(
+  start: Regulator,
+  kind: Kind,
+  reports: [(MonotonicTime, Report)],
+) -> (Task, Decision) {
   proved require start.baseline(kind) is not none
   claim if succeeds {
     (task, decision) = result
@@ -56,11 +73,12 @@ fn try_until_verdict(start: Regulator, kind: Kind, reports: [Report]) -> (Task, 
   }
 
   var regulator = copy start
-  for Report { work, at } in reports {
+  for (now, report) in reports {
     invariant regulator.has_same_past(start, kind)
 
-    if regulator.report(work, at, kind) is some(verdict) {
-      return (Task { regulator, now: at }, verdict.decision)
+    if report.kind != kind { fail NotRejectedAlike {} }
+    if regulator.report(report.work, now, kind) is some(verdict) {
+      return (Task { regulator, now }, verdict.decision)
     }
   }
 
@@ -68,17 +86,17 @@ fn try_until_verdict(start: Regulator, kind: Kind, reports: [Report]) -> (Task, 
 }
 
 // Whether the tasks have the same verdict and the same baselines after each stint.
-fn share_a_future(edit first: Task, edit second: Task, future: [SharedStint]) -> ProofOnly<Bool> {
+fn share_a_future(edit first: Task, edit second: Task, future: [Stint]) -> ProofOnly<Bool> {
   proved require first.is_like(second)
   claim if succeeds { result }
 
   var agreed: ProofOnly<Bool> = proof_only(true)
-  for SharedStint { stint, waits } in future {
+  for stint in future {
     invariant agreed and first.is_like(second)
 
-    first.run(stint, waits.0)
-    second.run(stint, waits.1)
-    (first_verdict, second_verdict) = end_stint(edit first, edit second, stint)
+    first.run(stint.waits.0, stint.running_time)
+    second.run(stint.waits.1, stint.running_time)
+    (first_verdict, second_verdict) = end_stint(edit first, edit second, stint.call)
     agreed = proof_only(
       agreed
         and identical(first_verdict, second_verdict)
@@ -90,32 +108,22 @@ fn share_a_future(edit first: Task, edit second: Task, future: [SharedStint]) ->
 }
 
 // Runs a stint up to the call that ends it.
-fn Task.run(edit self, stint: Stint, wait: Duration) {
+fn Task.run(edit self, wait: Duration, running_time: Duration) {
   if @regulator.suspended_until() is not none {
     @now += wait
     @regulator.resume(@now)
   }
 
-  if stint.relearns_first {
-    if stint.relearned is some(named) { @regulator.relearn(named) } else { @regulator.relearn() }
-  }
-
-  @now += stint.running_time
+  @now += running_time
   if @now == MonotonicTime.distant_future() { fail EndOfClock {} }
 }
 
 // Ends a stint that both tasks have run, and returns their verdicts.
-fn end_stint(edit first: Task, edit second: Task, stint: Stint) -> (Verdict?, Verdict?) {
+fn end_stint(edit first: Task, edit second: Task, call: Call) -> (Verdict?, Verdict?) {
   proved require first.is_like(second)
   claim if succeeds { identical(result.0, result.1) and first.is_like(second) }
 
-  work = stint.work else {
-    first.regulator.suspend(first.now)
-    second.regulator.suspend(second.now)
-    return (none, none)
-  }
-
-  first_verdict = first.regulator.report(work, first.now, stint.kind)
-  second_verdict = second.regulator.report(work, second.now, stint.kind)
+  first_verdict = call.make(edit first.regulator, first.now)
+  second_verdict = call.make(edit second.regulator, second.now)
   (first_verdict, second_verdict)
 }

@@ -2,10 +2,16 @@
 
 part of proved
 
-proof fn pace_is_its_own(regulator: Regulator, batch: Batch, now: MonotonicTime) {
-  require regulator.has_clean_slate(batch.kind), regulator.unreported_time() == 0s
-  require now - regulator.latest() == batch.running_time
-  claim identical(regulator.pace_of(batch.work, now, batch.kind), batch.pace())
+proof fn pace_is_its_own(
+  regulator: Regulator,
+  report: Report,
+  running_time: Duration,
+  now: MonotonicTime,
+) {
+  require report.work > 0, running_time > 0s
+  require regulator.has_clean_slate(report.kind), regulator.unreported_time() == 0s
+  require now - regulator.latest() == running_time
+  claim identical(regulator.pace_of(report.work, now, report.kind), report.pace(running_time))
 }
 
 proof fn tolerance_covers(

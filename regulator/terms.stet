@@ -27,6 +27,19 @@ spec fn Regulator.is_starting(self, now: MonotonicTime, rules: Policy) -> Bool {
     }
 }
 
+// Whether it's starting in that way, and holds nothing about any kind but these baselines.
+internal spec fn Regulator.starts_from(
+  self,
+  saved: Baselines,
+  now: MonotonicTime,
+  rules: Policy,
+) -> Bool {
+  @is_starting(now, rules) and every kind: Kind {
+    learner = if saved[kind] is some(known) { Learner.starting_from(known) } else { Learner.new() }
+    identical(@ledgers[kind], Ledger { learner })
+  }
+}
+
 // Whether it has lost the reports that awaited a verdict, and nothing else.
 spec fn Ledger.is_without_open_test(self, before: Ledger) -> Bool {
   @learner.is_without_open_test(before.learner)
