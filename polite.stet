@@ -12,7 +12,8 @@ import ./core/policy
 import ./core/sign_test { Tally }
 import ./core/stopwatch { Stopwatch }
 
-part regulator/ledger, regulator/terms
+// The ledger judges each report. The rules and the terms are what the claims below are written in.
+part regulator/ledger, regulator/rules, regulator/terms
 
 must not panic
 
@@ -175,161 +176,32 @@ pub fn Regulator.suspended_until(self) -> MonotonicTime? { @stopwatch.stopped_un
 // A report with no work, or no running time, has no pace, so it's merged into the next of its kind.
 pub fn Regulator.report(edit self, work: Size, now: MonotonicTime, kind: Kind = 0) -> Verdict?
     fails Refusal {
-  spec before = old self
-  spec test_before = before.ledgers[kind].open_test
+  claim fails == (now < (old self).latest() or (old self).suspended_until() is not none)
+  claim if fails { identical(self, old self) }
 
-  claim fails == (now < before.stopwatch.latest or before.suspended_until() is not none)
-  claim if fails { identical(self, before) }
-  claim identical(@policy, before.policy)
+  // regulator/rules.stet spells out each of these rules, in the same order.
+  spec call = ReportCall { before: old self, work, now, kind }
 
-  // A report is counted at most once, and a verdict uses up the reports that it's based on.
-  claim if succeeds {
-    match result {
-      none => counts_at_most_one_more(
-        test_before.tally,
-        @ledgers[kind].open_test.tally.slow,
-        @ledgers[kind].open_test.tally.normal,
-      )
-      some(Verdict { evidence, .. }) => @ledgers[kind].open_test.tally.size() == 0
-        and counts_at_most_one_more(
-          test_before.tally, evidence.slow_reports, evidence.normal_reports,
-        )
-    }
-  }
-
-  // Once the pace is known, every report that has one is counted, and on the right side.
-  spec tally = before.tally_with(work, now, kind)
-  claim if succeeds {
-    match result {
-      none => @ledgers[kind].open_test.tally == tally
-      some(Verdict { evidence, .. }) => evidence.describes(tally, before, kind)
-    }
-  }
-
-  // A verdict comes when the caller's levels or time limit justify it, and no later. A report that
-  // isn't counted ends nothing.
-  spec time = before.time_of(now, kind)
-  spec test_time = test_before.running_time + time
+  // Evidence and verdicts
+  claim if succeeds { call.is_counted_once(self, result) }
+  claim if succeeds { call.counts_only_running_time(self, result) }
   claim if succeeds and result is some(verdict) { verdict.is_justified(@policy) }
-  claim if succeeds and tally == test_before.tally { result is none }
-  claim if succeeds and tally != test_before.tally {
-    (result?.decision is some(:suspend(_)))
-        == (tally.slow > tally.normal
-          and (tally.chance() <= @policy.slow_level
-            or (tally.slow >= 2 and is_at_time_limit(test_time, before.policy))))
-      and (result?.decision == :normal)
-        == (tally.normal > tally.slow and tally.chance() <= @policy.normal_level)
-  }
+  claim if succeeds { call.is_judged_without_delay(result) }
 
-  // The only time that's added to the evidence is that since the last report, less any that was
-  // spent suspended, and that of this kind's reports that were merged into this one.
-  claim if succeeds and result is some(verdict) {
-    verdict.evidence.running_time == test_before.running_time + time
-      and @ledgers[kind].carried_time == 0s
-      and @ledgers[kind].open_test.running_time == 0s
-  }
+  // Pauses
+  claim if succeeds { call.doubles_or_resets_the_pause(self, result) }
 
-  // With no verdict, that time waits for the next one, unless it went into learning the first pace.
-  spec has_pace = before.pace_of(work, now, kind) is not none
-  spec time_counted = if has_pace and before.baseline(kind) is not none { time } else { 0s }
-  claim if succeeds and result is none {
-    @ledgers[kind].carried_time == (if has_pace { 0s } else { time })
-      and @ledgers[kind].open_test.running_time == test_before.running_time + time_counted
-  }
+  // Kinds
+  claim if succeeds { call.leaves_other_kinds_alone(self, result) }
 
-  claim if succeeds { @stopwatch.latest == now and @stopwatch.counted == 0s }
+  // Learning
+  claim if succeeds { call.learns_only_from_a_normal_verdict(self, result) }
+  claim if succeeds { call.keeps_to_the_drift_limit(self, result) }
+  claim if succeeds { call.keeps_the_pace_in_range(self) }
 
-  // A suspension discards the other kinds' open tests, and nothing else touches those kinds.
-  spec suspends = succeeds and result?.decision is some(:suspend(_))
-  claim every other: Kind {
-    if other != kind and suspends { @ledgers[other].is_without_open_test(before.ledgers[other]) }
-  }
-
-  claim every other: Kind {
-    if other != kind and not suspends { identical(@ledgers[other], before.ledgers[other]) }
-  }
-
-  // So no other kind's pace or counts ever change.
-  claim every other: Kind {
-    if other != kind { identical(@baseline(other), before.baseline(other)) }
-  }
-
-  // Only a slow verdict suspends a task, and only a verdict changes its next pause.
-  claim if succeeds {
-    match result?.decision {
-      some(:suspend(pause)) => pause == before.next_pause
-        and @suspended_until() == now + pause
-        and @next_pause.micros() == min(2 * pause.micros(), @policy.max_pause.micros())
-      some(:normal) => @next_pause == @policy.min_pause and @suspended_until() is none
-      some(:inconclusive) | none => @next_pause == before.next_pause and @suspended_until() is none
-    }
-  }
-
-  // Only a normal verdict changes the pace or scatter, unless they're dropped to be learned afresh.
-  claim if succeeds and before.baseline(kind) is some(known) and result?.decision != :normal {
-    (@baseline(kind) is some(kept) and kept.is_paced_like(known))
-      or (@baseline(kind) is none and @suspended_until() is not none)
-  }
-
-  // The learned pace never leaves the range of this kind's reports.
-  claim every quickest: Pace {
-    every slowest: Pace {
-      if succeeds
-          and before.pace_of(work, now, kind) is some(sample)
-          and pace.is_in_range(sample, quickest, slowest)
-          and before.knows_only_paces(quickest, slowest, kind) {
-        @knows_only_paces(quickest, slowest, kind)
-      }
-    }
-  }
-
-  // Under a drift limit, it moves the pace no further than its running time allows.
-  claim if succeeds
-      and result is some(verdict)
-      and @policy.drift_limit is some(percent)
-      and before.baseline(kind) is some(known)
-      and @baseline(kind) is some(kept) {
-    pace.is_within_drift(
-      known.pace,
-      kept.pace,
-      F64(percent) / 100.0 * verdict.evidence.running_time.float_seconds(),
-    )
-  }
-
-  // Any other verdict leaves no trace of its reports for a later one to learn from.
-  claim if succeeds and result is some(verdict) and verdict.decision != :normal {
-    identical(@ledgers[kind].learner, Learner.new())
-      or (before.baseline(kind) is some(known) and @ledgers[kind].learner.is_back_at(known))
-  }
-
-  // The pace is dropped just when the pauses since it was last confirmed reach the caller's limit.
-  claim if succeeds and before.baseline(kind) is some(known) {
-    match result?.decision {
-      some(:suspend(pause)) => if @policy.relearn_after is some(limit)
-          and known.paused + pause >= limit {
-        @baseline(kind) is none
-      } else {
-        @has_counts(kind, known.paused + pause, 0)
-      }
-      some(:normal) => if known.normal_in_a_row >= 8 {
-        @has_counts(kind, 0s, 9)
-      } else {
-        @has_counts(kind, known.paused, known.normal_in_a_row + 1)
-      }
-      some(:inconclusive) => @has_counts(kind, known.paused, 0)
-      none => @has_counts(kind, known.paused, known.normal_in_a_row)
-    }
-  }
-
-  // A pace that has just been learned has nothing counted against it.
-  claim if before.baseline(kind) is none and @baseline(kind) is not none {
-    @has_counts(kind, 0s, 9)
-  }
-
-  // The counts that it would save are ones that the next run accepts.
-  claim if before.baseline(kind) is not some(known) or has_possible_counts(known) {
-    @baseline(kind) is not some(saved) or has_possible_counts(saved)
-  }
+  // Relearning
+  claim if succeeds { call.relearns_just_at_the_limit(self, result) }
+  claim if succeeds { call.leaves_counts_that_can_be_restored(self) }
 
   claim never allocates
   claim terminates

@@ -27,6 +27,10 @@ fn Ledger.report(
   next_pause: Duration,
 ) -> Verdict? {
   proved require time >= 0s
+
+  // These two claims are here for the prover, and promise nothing more than rules.stet does.
+  // Without them it can't prove `keeps_to_the_drift_limit`, and is slow on
+  // `keeps_the_pace_in_range`.
   claim if result is some(verdict)
       and rules.drift_limit is some(percent)
       and (old self).learner.baseline() is some(known)
@@ -38,7 +42,6 @@ fn Ledger.report(
     )
   }
 
-  // The learned pace never leaves the range of this kind's reports.
   spec units_in_all = old @carried_work + F64(work)
   spec own_pace = F64((old @carried_time + time).micros()) / units_in_all
   claim every quickest: Pace {

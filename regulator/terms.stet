@@ -1,4 +1,4 @@
-// The terms that the claims in polite.stet and proved.stet are written in. They're never compiled.
+// The terms that the regulator's claims, rules and laws are written in. They're never compiled.
 // Some look just like the code that they check. Keep them apart, so that no slip can change both.
 
 part of polite
@@ -151,10 +151,6 @@ internal spec fn Regulator.has_clean_slate(self, kind: Kind) -> Bool {
     and ledger.carried_time == 0s
 }
 
-spec fn counts_at_most_one_more(before: Tally, slow: Int, normal: Int) -> Bool {
-  slow >= before.slow and normal >= before.normal and slow + normal <= before.size() + 1
-}
-
 // The running time of a report that's made at `now`, with that of any that are merged into it.
 spec fn Regulator.time_of(self, now: MonotonicTime, kind: Kind) -> Duration {
   @ledgers[kind].carried_time + (@stopwatch.counted + (now - @stopwatch.latest))
@@ -196,15 +192,4 @@ spec fn Evidence.describes(self, tally: Tally, judge: Regulator, kind: Kind) -> 
 
 spec fn is_at_time_limit(running_time: Duration, rules: Policy) -> Bool {
   rules.test_time_limit is some(limit) and running_time >= limit
-}
-
-spec fn Verdict.is_justified(self, rules: Policy) -> Bool {
-  Evidence { slow_reports, normal_reports, chance, running_time, .. } = @evidence
-  match @decision {
-    :suspend(_) => slow_reports >= 2
-      and slow_reports > normal_reports
-      and (chance <= rules.slow_level or is_at_time_limit(running_time, rules))
-    :normal => normal_reports > slow_reports and chance <= rules.normal_level
-    :inconclusive => slow_reports + normal_reports == 32
-  }
 }
