@@ -9,9 +9,17 @@ pub fn rebuild_index(batches: Int, index_batch: fn(Int) -> Size) {
     if tasks.is_canceled() { return }  // Work that was cut short says nothing about the pace.
     verdict = regulator.report(documents, Clock.monotonic()) else continue
     if verdict.decision is :suspend(pause) {
-      Log.line("{verdict.evidence.slow_reports} slow reports, so pausing for {pause}")
+      Console.print("{verdict.evidence.slow_reports} slow reports, so pausing for {pause}")
       if tasks.sleep(pause) != :woke { return }
       regulator.resume(Clock.monotonic())
     }
   }
+}
+
+fn main() {
+  // Each batch stands for one document. From the 32nd on, a search makes them ten times as slow.
+  rebuild_index(44, batch => {
+    _ = tasks.sleep(if batch < 31 { 10ms } else { 100ms })
+    1
+  })
 }

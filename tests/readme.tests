@@ -24,6 +24,14 @@ test "README.md prints each example just as it's tested, and no others" {
   expect printed.sorted() == tested.sorted()
 }
 
+test "the first example prints what README.md shows" {
+  sim.set_max_delay(0ms)
+  var stdout = FakeStdout.new()
+  with Console = edit stdout { expect regulating.main() == 0 }
+  [_, block] = readme.utf8_lossy().split_text("```text\n").list() else panic("it shows one output")
+  expect stdout.out.utf8_lossy() == block.cut_text("```").0
+}
+
 test "the kernel's examples print what their comments say" {
   var stdout = FakeStdout.new()
   with Console = edit stdout {
@@ -49,7 +57,7 @@ fn work_for(time: Duration) -> Size {
   1
 }
 
-test "the first example sits out its pauses" {
+test "the first example sits out its pauses" with Console = FakeStdout.new() {
   sim.set_max_delay(0ms)
   began = Clock.monotonic()
   regulating.rebuild_index(41, batch => work_for(if batch < 31 { 10ms } else { 20ms }))
@@ -200,7 +208,7 @@ test "a stop never fails a run, even if it comes before the first step or after 
   expect stored() == baseline_10ms
 }
 
-test "the first example begins no batch once it's stopped" {
+test "the first example begins no batch once it's stopped" with Console = FakeStdout.new() {
   sim.set_max_delay(0ms)
   (end, batches) = each((15ms, 2), (500ms, 36))
   var begun = 0
