@@ -16,18 +16,18 @@
 13. Every kind is forgotten at a caller's request only when the caller names no kind.
 
 ## Other rules
-- All the running time since the task's last report belongs to the kind that the next report names. A report with no work, or no running time, is merged into the next of its own kind, even across a suspension or relearning.
-- A suspension that the regulator orders discards the other kinds' counted reports that await a verdict, unlearned, and leaves the rest of theirs alone. No other verdict touches them, and nor does a task's own stop.
-- A pause counts only against the kind that earned it, and only that kind's normal verdicts clear the count.
-- Under a test time limit, any counted report, slow or normal, ends its kind's test as slow if it leaves it at or beyond the limit, with at least two slow reports and more slow than normal. That goes for the 32nd too. The time is what the evidence would show, so a report that waits to be merged ends nothing.
-- A test that's undecided after 32 reports is inconclusive. The task runs on, and its next pause stays as it was.
+- A report with no work, or no running time, is merged into the next of its own kind, even across a suspension or relearning.
+- A task's own stop discards no report that awaits a verdict.
+- A test that's undecided after 32 reports is inconclusive, and the task runs on.
+- Any counted report can take a test to its time limit and earn the pause, even a normal one.
 - Only tests that end as normal are learned from, and one report moves the pace by at most 1/256, and never past itself. After a slow or inconclusive verdict on a kind, its next 8 normal ones aren't learned from, even across a restart.
-- A drift limit is applied to each verdict by itself. Neither the part of a move that was cut nor an allowance that wasn't used is carried forward.
-- Relearning doesn't reset the next pause. Only a normal verdict does, on any kind.
+- Under a drift limit, neither the part of a move that was cut nor an allowance that wasn't used is carried forward.
+- A pause counts in full toward relearning, even if the run ends during it. The next run begins unsuspended, with no reports awaiting a verdict, and its own policy decides when the pace is given up.
 - A stored baseline is refused if its pauses are negative, if its normal verdicts in a row are outside 0 to 9, or if it has pauses beside nine of them, since the ninth clears the pauses. One that's refused, for any kind, refuses the whole start.
 - A time that's earlier than one already given is refused, and so is resuming a task that's running.
+- The clock ends after 18,000 years, and a pause that would pass its end stops there.
 - In the kernel, each resource serves requests in the order they arrive. Ties go to the foreground, and then to the job that's listed first.
-- The kernel reports each unit of a background task as its phase's kind, except the last of the whole job, after which there's nothing to suspend.
-- A phase with no units is skipped, and a job with no phases or no rounds has no work. If a job has units of its own as well as phases, those come first in each round, as kind 0.
-- A background task's baselines are checked before any verdict, even if it has no work. They're given by the task's position, and a task beyond the end of the list starts with none.
+- The kernel doesn't report the last unit of a background task's whole job, since there's then nothing to suspend.
+- A phase with no units is skipped, and a job with no phases or no rounds has no work. If a job has units of its own as well as phases, those come first in each round, as kind 0. A `Job` or a `Phase` with a value outside its range panics where it's made.
+- A background task's baselines are checked before any verdict, even if it has no work, and an invalid one fails the simulation with `InvalidBaseline`. They're given by the task's position. A task beyond the end of the list starts with none, and a list with more entries than there are tasks panics.
 - A simulation whose times pass a Duration's range, about 36,000 years, fails with `TooLong`.

@@ -1,10 +1,12 @@
 # Polite background tasks
 
-A regulator that keeps a background task, such as rebuilding a search index, out of the way of the people who share its machine. The task reports the work that it completes. When its reports slow down, something else must want a resource that it's using, so it's suspended for longer and longer until its pace is normal again. The regulator never needs to know which resource is crowded.
+This package keeps a background task, such as rebuilding a search index, out of the way of the people who share its machine. The task reports the work that it completes to a regulator. When its reports slow down, something else must want a resource that it's using, so it's suspended for longer and longer until its pace is normal again. The regulator never needs to know which resource is crowded.
 
-Add the package with `stet add DIR office/polite`, where DIR is this folder.
+It suits a task whose units of work cost about the same each time. Reports can't tell it everything, so read [Limits](#limits) before you rely on it.
 
 ## Regulating a task
+Add the package to your project with `stet add DIR office/polite`, where DIR is this folder.
+
 A `Regulator` is a fixed record of about 800 bytes. It reads no clock and never sleeps, so you give it the time and do the waiting. Call `report` after each batch of work, ideally every 10 to 100 ms.
 
 ```stet
@@ -42,81 +44,31 @@ Save it as main.stet, and run it with `stet run main.stet`. It takes about five 
 5 slow reports, so pausing for 2s
 ```
 
+The first 31 reports teach the regulator the task's *pace*, which is the time that one unit takes, and it follows gradual changes after that. Each later report is slow or normal. A sign *test* weighs the two counts until one is too far ahead to be chance, and ends in a *verdict*.
+
 | Call | What it does |
 |-|-|
-| `report(work, now)`, `report(work, now, kind)` | Returns a verdict once there's enough evidence: `:suspend(pause)`, `:normal` or `:inconclusive`. Its evidence has the kind of work that it's about, the counts of slow and normal reports, their p-value, and the expected and observed pace. |
+| `report(work, now)` | Returns a verdict once there's enough evidence: `:suspend(pause)`, `:normal` or `:inconclusive`. Its evidence has the kind of work, the two counts, their p-value, and the expected and observed pace. |
 | `resume(now)` | Says that the task is running again. It's refused until the pause is over. |
 | `suspend(now)` | Says that the task has stopped for another reason, such as having nothing to do. |
-| `baseline()`, `Regulator.with_baseline` | Carry the learned pace, and the counts toward relearning it, over to a later run. |
-| `baselines()`, `Regulator.with_baselines` | The same, for every kind of work. |
-| `relearn(kind)`, `relearn()` | Says that one kind of work, or with none named, every kind, now has a different cost. |
+| `relearn()` | Says that the work now has a different cost, so its pace is learned afresh. |
 
-The first 31 reports teach it the task's pace, and it follows gradual changes after that. Each later report is slow or normal, and a sign test weighs the two counts until one is too far ahead to be chance. Pass a `Policy` to `Regulator.new` to change any of these:
+## Choosing a policy
+Pass a `Policy` to `Regulator.new` to change any of these, as in `Policy { drift_limit: 1 }`. A value outside its range panics where it's made, and so does negative work.
 
 | Field | Default | Meaning |
 |-|-|-|
-| `min_pause`, `max_pause` | 1s, 64s | The first pause, and the ceiling for its doubling |
-| `tolerance_percent` | 20 | How much longer than expected a report may take and still be normal. An erratic task is allowed more. |
-| `slow_level`, `normal_level` | 0.05, 0.2 | The test's significance levels, for each look at the counts. A test that begins with five slow reports suspends a task, and one that begins with three normal ones clears it. |
-| `relearn_after` | 8h | How much pausing, without nine normal verdicts in a row, means that the task itself has become slower, or `none` |
-| `drift_limit` | `none` | How fast the learned pace may move, in whole percent for each second of running time. With 0 it holds still. |
-| `test_time_limit` | `none` | The running time after which a test settles for more slow reports than normal ones, whatever `slow_level` is. It must be above 0. |
-
-Reports can't tell it everything. The next section has the costliest limits, and these are others:
-- **Contention under the tolerance goes unseen,** however much the foreground suffers. A search with 1 ms requests takes 11 times as long beside an indexer with 10 ms ones, but only slows the indexer by 10%. A lower `tolerance_percent` helps a task that's steady enough.
-- **A task that has become slower for good** looks like one under contention that never ends, so it's paused for all of `relearn_after` before its new pace is learned.
-- **A load that builds up in small steps** is learned as the normal pace. A drift limit only guards against one that builds up faster than the limit lets the pace follow.
-- **A task that starts on a busy machine** with no saved baseline learns the crowded pace, and corrects it once the machine has been quiet for a few hundred reports.
-- **The first pace can be unlucky.** For 1 to 4 in 100 very erratic tasks, 31 reports give one that's too quick, which can cost all of `relearn_after`, or more if the task keeps passing nine tests in a row.
-
-## Three costly limits
-One report at a time, these can't be told from real contention or from a task's own noise, so the regulator doesn't guess. The figures are for the default policy unless another is given, and each report is of one unit.
-
-### A task that's alone can be paused without end
-**When.** Its slow reports come in runs that earn a pause, with nine normal verdicts in a row between them, which can take just 27 reports. That can happen if its units vary in cost, or if a drift limit of 0 holds a pace that's a little too quick. Nine in a row put off relearning every time, lucky or not.
-
-**The cost** has no bound. It can be just under `relearn_after` between each nine in a row and the next, for as long as the task runs.
-- A new task repeats 30 cached documents of 1 ms and 10 uncached ones of 10 ms. It's paused for 1 s in every round of 130 ms, so for 30,000 s in 3,900 s of work, and its pace stays at 1 ms.
-- From a pace of 10 ms, a task repeats 30 units of 11 ms and 10 of 13 ms, 20,000 times. With a drift limit of 0 it's paused for 60,000 s, and keeps that pace.
-
-**What to do.** Make each report cover a whole round, or give the cheap and the costly units their own kinds. The first task is never paused if it reports once for each 40 units, or names two kinds. For the second, let the pace move. It's paused for 351 s with a drift limit of 1, and for 15 s with none.
-
-### A few quick reports can cost 8 hours
-**When.** They're learned as the pace, so that the task's usual work then looks slow.
-- **While the pace is being learned,** at first or afresh, it takes 16 of the 31 reports, and no drift limit helps. A new task does 16 units of 1 ms and then 10 minutes of 10 ms ones, and is paused for 28,863 s on an idle machine. With 15 quick units it's never paused.
-- **Once the pace is known,** it takes about 60 reports if there's no drift limit. From a pace of 10 ms, 63 units of 8 ms, or half a second, cost the same 28,863 s, and 62 cost nothing. Much quicker ones also widen the scatter, so it takes 127 of 5 ms, or 195 of 1 ms.
-
-**The cost** is at most `relearn_after` and the rest of the pause that reaches it, each time it happens and for each kind. It has no bound if `relearn_after` is none, or if the task keeps passing nine tests in a row, as above.
-
-**What to do.** Start from a baseline that was learned on ordinary work, and set a drift limit. From a pace of 10 ms with a limit of 1, neither spell costs a pause. The next section says how long a spell a limit withstands.
-
-### Heavy contention goes unseen if it slows half the reports or fewer
-**When.** The slow reports are spread among at least as many normal ones. The sign test counts reports, so it doesn't matter how slow they are. From a pace of 10 ms, a task whose units take 10 ms and 20 ms by turns is 50% slower, and is never paused. Every 32nd report is inconclusive, with 16 slow and 16 normal. If only every third is slow, the verdicts are normal.
-
-**The cost** is that the foreground gets no protection at all, for as long as the contention lasts. In the kernel, a search that doubles every other unit of an indexer takes 150 s and not 105 s, just as with no regulation.
-
-**What to do.** Make each report cover enough units that most reports include a slow one. If that task reports two units at a time, its 5th report earns a pause of 1 s. The report as a whole still has to be slower than the tolerance.
-
-## Steadying the pace
-By default the learned pace follows a change within seconds. Set a drift limit, as in `Policy { drift_limit: 1 }`, if your task has quick spells, such as a run of cached documents, or if foreground work piles up a little at a time. A verdict then moves the pace, up or down, by at most that percent of it for each second of running time in its evidence. The limit doesn't apply to the first pace, to relearning or to the scatter.
-
-At the default tolerance, a steady task **whose pace is already known** then withstands a quick spell of **about 18 seconds divided by the limit,** however quick it is: 18 s with a limit of 1, and 9 s with 2. A longer spell can still cost all of `relearn_after`. With 0 a known pace withstands any, but a pace that's a little too quick may then never be corrected, and can cost pauses without end.
-
-The price is that a crowded start is slower to correct. With a limit of 1, a task with 10 ms units that starts at half speed needs 48 s of quiet before it yields, and not 2 s. On a busy machine it may never be corrected, and with 0 it never is, so start from a baseline that was learned at a quiet time.
-
-## Yielding sooner
-By default a pause takes at least five slow reports, so a task with long units fights the foreground for a long time whenever it wakes. Report more often if you can, so long as each report still covers a fair mix of the work. If you can't, and you'd accept thinner evidence for a quicker answer, set a limit, as in `Policy { test_time_limit: 5s }`.
-
-A counted report then suspends the task if it leaves its kind's test with at least that much running time, and with more slow reports than normal ones. **It still takes two slow reports,** however long the first one was. The evidence has the true p-value for its counts, which may be as high as 0.5, and the pause is like any other. The limit never brings on a normal or inconclusive verdict, never delays a verdict, and doesn't apply while a kind's first 31 reports teach it its pace.
-
-In the kernel, a two-minute search takes 184 s beside an indexer whose units take 2 s, and 148 s if the indexer has a limit of 5 s.
-
-The price is that **an erratic task is paused more often when it's alone.** One whose units take anywhere from 1 to 3 s typically loses about 3% of its time with a limit of 5 s, under 0.2% with 20 s, and next to nothing with none. Noise with a long tail costs more. Those pauses also count toward relearning and hold up learning, so an unlucky first pace is likelier to cost all of `relearn_after`. Choose the longest limit that the foreground can bear.
+| `min_pause`, `max_pause` | 1s, 64s | Pauses begin at the first, and double up to the second. |
+| `tolerance_percent` | 20 | A report may take this much longer than expected and still be normal. An erratic task is allowed more, by the *scatter* that's learned with its pace. |
+| `slow_level`, `normal_level` | 0.05, 0.2 | These are the test's significance levels, for each look at the counts. A test that begins with five slow reports suspends a task, and one that begins with three normal ones clears it. |
+| `relearn_after` | 8h | After this much pausing, without nine normal verdicts in a row, the pace is given up and learned afresh. With `none` it never is. |
+| `drift_limit` | `none` | A verdict moves the pace, up or down, by at most this whole percent for each second of running time in its evidence. With 0 the pace holds still. It doesn't apply to the first pace, to relearning or to the scatter. |
+| `test_time_limit` | `none` | Once a test has this much running time, it suspends the task if at least two reports are slow and more are slow than normal. The evidence has the true p-value, which may be as high as 0.5. The limit must be above 0. |
 
 ## Saving and restoring
-Save `baseline()` when a run ends, even in the middle of a pause, and start the next run from it. While the pace is being learned afresh it's none, and you must then **discard the old record**, or the next run goes back to the pace that was given up.
+A *baseline* holds the learned pace. Save `baseline()` when a run ends, even in the middle of a pause, and start the next run from it. While the pace is being learned afresh it's none, and you must then **discard the old record**, or the next run goes back to the pace that was given up.
 
-A task that's canceled, or past its deadline, can only use files inside `tasks.uncanceled`. (`as_cleanup` gives up 5 s after the stop, which a long batch can outlast.) The task below then begins no further batch, saves, and returns normally. It fails if the save does. Its batches can't fail, so if yours can, as file calls do once they're stopped, catch the failure and save before you pass it on.
+When the task below is canceled, or passes its deadline, it begins no further batch, saves, and returns normally. It fails if the save does. It uses `tasks.uncanceled`, since `as_cleanup` gives up 5 s after the stop, which a long batch can outlast. If your batches can fail, as file calls do once they're stopped, catch the failure and save before you pass it on.
 
 ```stet
 import io
@@ -163,12 +115,14 @@ pub fn rebuild_index(file: Path, batches: Int, index_batch: fn(Int) -> Size) {
 }
 ```
 
-Store all four of its fields. Besides `pace` and `scatter`, it has `paused`, the pauses toward `relearn_after`, and `normal_in_a_row`, which stops at nine. A pause counts in full, even if the run ends during it. A record with only a pace and scatter starts with nothing counted against it, and one with counts that no run could have saved fails with `InvalidBaseline`.
-
-The new run begins unsuspended, at the minimum pause, with no reports awaiting a verdict. Its own policy decides: if the pauses are already at its limit, its next suspension gives up the pace, unless nine normal verdicts in a row come first.
+Store all four of a baseline's fields. Besides `pace` and `scatter`, it has `paused` and `normal_in_a_row`, which count toward relearning. A record without those two starts with nothing counted against it, and one that no run could have saved fails with `InvalidBaseline`.
 
 ## Kinds of work
-If a task's units don't all cost the same, the costly ones are taken for contention. So name each report's kind, from 0 to 3. With none named it's kind 0, and any other number panics, so check one from outside with `Kind.of`. That gives none for a bad number, and no call accepts a none, so write `kind = Kind.of(number) else …` to say what happens then. This task scans and merges, and saves and restores a baseline for each:
+If some of a task's units cost more than others, name each report's kind, from 0 to 3. With none named it's kind 0. Each kind has its own first 31 reports, baseline and test, and they share the task's policy and next pause. All the running time since the last report belongs to the kind that the next one names, so report before you switch.
+
+`relearn(kind)` forgets one kind, and `relearn()` forgets them all. An Int outside 0 to 3 panics wherever it's given as a kind, so check one from outside with `kind = Kind.of(number) else …`. (`relearn` takes an i128, and uses `i128.max_value()`, which no Int can equal, to mean every kind.)
+
+This task scans and merges, and keeps a baseline for each. You can also store the whole of `baselines()`. A run learns the pace of any kind that has none.
 
 ```stet
 import io
@@ -218,18 +172,8 @@ pub fn rebuild_index(file: Path, steps: [Kind], run_step: fn(Kind) -> Size) {
 }
 ```
 
-Each kind has its own first 31 reports, pace, scatter, sign test and counts toward relearning, and the rules above hold kind by kind, under the task's one policy. All the running time since the last report belongs to the kind that the next one names, so report before you switch. A run learns any kind that has no baseline, and is refused if any baseline is invalid. A new caller can store the whole of `baselines()`, which has one entry for each kind.
-
-The task has one next pause. A slow verdict on any kind doubles it, and a normal verdict on any kind returns it to the minimum. A pause counts only against the kind that earned it. It also discards the other kinds' counted reports that await a verdict, unlearned.
-
-Kinds have two limits of their own:
-- **A kind that's first met on a busy machine learns the crowded pace,** even while another kind is getting the task suspended. Start from baselines that were learned at a quiet time.
-- **An uncrowded kind mixed in with a crowded one keeps the pauses short,** since its normal verdicts return the next pause to the minimum. A task that alternates at every report, with only one of its two kinds crowded, is paused for just 1 s at a time.
-
 ## Measuring the time saved
-The module `kernel` simulates a disk and a memory bus. It runs your workload with and without regulation, gives you each verdict, and measures the difference to the foreground. A regulator can't see the foreground, so only the kernel gives this figure. There's one for a whole run, and it's negative if regulation did harm.
-
-Regulated tasks take turns, a unit each, so that they don't take each other for the foreground. That can lengthen them: two that use different resources take twice as long. It's part of regulation, so what it spares the foreground counts as time saved, even if no task is ever paused.
+A regulator can't see the foreground, so the module `kernel` measures what it saves, on a simulated disk and memory bus. It runs your workload with and without regulation, and gives you each verdict. The time saved is one figure for the whole run, and it's negative if regulation did harm.
 
 ```stet
 import office/polite { Policy }
@@ -249,7 +193,9 @@ fn main() {
 }
 ```
 
-A job may also be a list of `phases`, which it runs in order for a number of `rounds`. A background task reports each unit as its phase's kind. An outcome has the `baselines` that each background task would save at its end, and `simulate_with_baselines` starts the tasks from such a list. It fails with `InvalidBaseline` before any verdict if one is invalid, and panics if the list has more entries than there are tasks.
+The kernel has regulated tasks take turns, a unit each. That's part of regulation, so what it spares the foreground counts as time saved, even if no task is ever paused.
+
+A job may also be a list of `phases`, which it runs in order for a number of `rounds`. A background task reports each unit as its phase's kind. An outcome has the `baselines` that each background task would save at its end, and `simulate_with_baselines` starts the tasks from such a list.
 
 ```stet
 import office/polite { Policy }
@@ -269,32 +215,60 @@ fn main() {
 
 demo/main.stet is a fuller example, and bench/main.stet times the package. Build one as in `stet build demo/main.stet -o tmp/demo`. On one core, a report took about 30 ns, and a simulated week with 7,000 searches took about 5 s.
 
+## Limits
+The figures are for the default policy, with one unit in each report, unless they say otherwise.
+
+### A task can be paused on an idle machine
+- **Uneven work can be paused without end,** if runs of slow reports have nine normal verdicts in a row between them, since those put off relearning every time. A task that repeats 30 units of 1 ms and 10 of 10 ms is paused for 1 s in every round, and a longer run of slow ones can cost almost 8 hours a round. Make each report cover a whole round, or give cheap and costly units their own kinds.
+- **A drift limit of 0 can keep a pace that's a little too quick forever.** From a pace of 10 ms, 20,000 rounds of 30 units of 11 ms and 10 of 13 ms cost 60,000 s of pauses. Let the pace move: with a limit of 1 they cost 351 s.
+- **Work that has become slower for good** looks like contention that never ends, so it costs all of `relearn_after`, for each kind. If units of 10 ms now take 20 ms, ten minutes of work gets 28,863 s of pauses with one kind, and 112,575 s with four that take turns. Call `relearn` if you know of the change, or lower `relearn_after`.
+- **A few quick reports can be learned as the pace,** so that the usual work looks slower for good, which costs those 8 hours each time. It takes 16 of the first 31 reports, whatever the drift limit, or 63 reports of 8 ms from a pace of 10 ms. Start from a baseline that was learned on ordinary work, and set a drift limit. A steady task then withstands a quick spell of about 18 s divided by the limit, or with 0, any spell.
+- **The first pace can be unlucky.** For 1 to 4 in 100 very erratic tasks it's too quick, which can cost all of `relearn_after`, or more. Larger batches make the reports steadier.
+- **A test time limit pauses an erratic task more often.** One whose units take from 1 to 3 s typically loses about 3% of its time with a limit of 5 s, under 0.2% with 20 s, and next to nothing with none. Noise with a long tail, or an unlucky first pace, costs more. Choose the longest limit that the foreground can bear.
+- **Reporting on a timer makes a steady task erratic.** One with units of exactly 1.3 s that reports every 2 s is paused for 11,903 s in 6 hours of running, under a test time limit of 5 s. Report as each unit ends, or set no limit, and it's never paused.
+
+### The foreground can go unprotected
+- **Contention under the tolerance goes unseen.** A search with 1 ms requests takes 11 times as long beside an indexer with 10 ms ones, but only slows the indexer by 10%. A lower `tolerance_percent` helps a task that's steady enough.
+- **So does contention that slows half the reports or fewer,** if they're spread among the rest, however slow they are. A search that doubles every other unit of an indexer takes 150 s and not 105 s, with no pause. Make each report cover enough units that most reports include a slow one.
+- **Cheap units can hide contention on the others.** If 4 in 10 of an indexer's units are cheap and don't use the disk, an 80 s search takes 180 s with no pause, though with 2 in 10 it takes 81 s. Make each report cover a whole round.
+- **A load that builds up in small steps** is learned as the normal pace. A drift limit only guards against one that builds up faster than the pace may follow: a limit of 1 catches searches that pile up 1 s apart, but not 10 s apart.
+- **Contention that outlasts `relearn_after`** is learned as the normal pace too. Raise it, or set it to `none`, if the foreground can be busy for that long.
+- **A task, or a kind, that starts on a busy machine** learns the crowded pace. With 10 ms units at half speed, correcting it takes 2 s of quiet, or 48 s with a drift limit of 1, and with 0 it never happens. Start from baselines that were learned at a quiet time.
+- **A task with long units is slow to yield,** since each pause takes five slow reports. Report more often, or set a test time limit. Beside an indexer with 2 s units, a two-minute search takes 184 s, or 148 s with a limit of 5 s.
+- **An uncrowded kind keeps a crowded one's pauses short,** since its normal verdicts reset the next pause. A task that alternates between the two is paused for just 1 s at a time.
+- **A task whose runs have 30 reports or fewer** never has a baseline to save, so it's never regulated. Report more often, or give it a baseline from a longer run.
+- **A task that's starved, and reports no work,** gets no verdict until it completes some, even under a test time limit. Count its work in smaller units if you can.
+
+### Several tasks get in each other's way
+- **Outside the kernel, regulated tasks take each other for the foreground.** Usually one just waits for the other, but two very steady ones can pause and wake together, and take 8.3 hours for 20 minutes of work. Have them take turns as the kernel does, each calling `suspend` while it waits.
+- **Taking turns can make a task far longer,** even if the tasks use different resources. In the kernel, 10,000 units of 1 ms take 10,009 s and not 10 s beside a task with 1 s units. Give the tasks units of about the same length.
+- **With many tasks the pauses stop helping,** since one of them is always awake. A search that takes 1,200 s alone takes 1,414 s beside one indexer with 2 s units, 2,270 s beside four, and 2,398 s beside eight. Run fewer at a time.
+
 ## What's proved
-These hold for any policy, and for each kind of work however the kinds are mixed. The laws about several calls are in proved.stet. The proofs take the p-values as given, and don't cover how well a pace is learned, or storing a baseline.
+These hold for any policy, and for each kind of work however the kinds are mixed. The proofs take the p-values as given.
 
 - **One slow report never suspends a task.** A suspension needs at least two slow reports, more slow than normal, and either a p-value within the chosen level or a test that has run for the time limit. No report is counted twice.
-- **Reports are judged by your policy and baseline.** Once the pace is known, each report with work and time counts as slow if it's beyond both the tolerance and the task's scatter, and otherwise as normal. A slow or normal verdict comes as soon as its level is met, or a slow one as soon as the time limit allows, with those counts as its evidence. A report that isn't counted ends nothing.
-- **A test time limit can only bring on a pause.** A report gets the same verdict as it would if the limit were lifted just then, except that it may earn a pause in place of no verdict or an inconclusive one. Its test has then run for at least the limit, with more slow reports than normal ones. The rules below hold for that pause as for any other.
-- **Time spent suspended is never counted.** A suspension runs from a pause, or a call of `suspend`, until `resume`. However long it lasts, every later verdict, its evidence and the baseline are the same. A verdict's running time is exactly how long the task ran for that kind's reports since its last verdict. It's less only if some of those reports went into learning the pace, or were discarded by another kind's pause, relearning or a restart.
-- **Pauses double exactly up to the ceiling.** In each run the first is the minimum, a normal verdict returns to the minimum, and nothing else changes them. A task can't report or resume until its pause is over.
+- **Reports are judged by your policy and baseline.** Once the pace is known, each report with work and time counts as slow if it's beyond both the tolerance and the scatter, and otherwise as normal. A slow or normal verdict comes as soon as it's justified, with those counts as its evidence. A report that isn't counted ends nothing.
+- **A test time limit can only bring on a pause,** in place of no verdict or an inconclusive one. Otherwise a report gets the verdict that it would if the limit were lifted just then.
+- **Time spent suspended is never counted.** However long a suspension lasts, every later verdict, its evidence and the baseline are the same. A verdict's running time is exactly that of its kind's reports since that kind's last verdict. It's less only if some went into learning the pace, or were discarded by another kind's pause, relearning or a restart.
+- **Pauses double exactly up to the ceiling.** In each run the first is the minimum, a normal verdict on any kind returns to the minimum, and nothing else changes them. A task can't report or resume until its pause is over.
 - **The reports of a slow or inconclusive test are never learned.** Whatever they were, every later verdict and baseline is the same.
-- **One kind's reports are never evidence about another, or learned into its pace.** A verdict, and what's learned from it, are the same whatever the regulator holds about the other kinds, given the same running time and next pause. A report leaves the other kinds just as they were, except that a suspension discards their reports that await a verdict, unlearned.
-- **Relearning comes at its limit, and no sooner.** The regulator gives up a kind's pace when a pause for that kind leaves its total of pauses at `relearn_after` or beyond, and at no other time unless you ask. Only relearning, or nine normal verdicts in a row on that kind, clears the total. So this doesn't cap the time lost by a task that often passes nine in a row.
-- **Restarts don't change the counts toward relearning.** If each run starts from the baselines that the last one ended with, the pauses and the normal verdicts in a row are counted as in one long run, whatever each run's policy. Those baselines are never refused for their counts. Saving them when a run is stopped is up to you.
-- **Under a drift limit, no verdict moves a pace that's kept further than its running time allows,** up or down. The bound is worked out in floating point, so it's rounded as a pace is.
-- **A task whose reports are steady is never suspended.** Steady means that a kind's slowest report takes at most 18% longer for each unit than its quickest. (With another tolerance it's nine tenths of that, up to a thousandfold.) Such a kind never earns a pause, whatever the others do. It's proved only for a task that starts from `Regulator.new`, never calls `suspend` or `relearn`, and has some work and some time in every report.
-- A refused call changes nothing. The regulator never panics on arguments that are in range, and `new`, `report`, `suspend` and `resume` never allocate.
-- In the kernel, only the last step is proved: adding up the foreground jobs' times, and subtracting one total from the other.
+- **One kind's reports are never evidence about another, or learned into its pace.** A report leaves the other kinds just as they were, except that a suspension discards their reports that await a verdict, unlearned.
+- **Relearning comes at its limit, and no sooner.** A kind's pace is given up when a pause that it earned leaves its own total at `relearn_after` or beyond, and at no other time unless you ask. Only relearning, or nine normal verdicts in a row on that kind, clears the total.
+- **Restarts don't change the counts toward relearning,** if each run starts from the baselines that the last one ended with, whatever its policy. Those baselines are never refused for their counts.
+- **Under a drift limit, no verdict moves a pace that's kept further than its running time allows.** The bound is rounded in floating point, as a pace is.
+- **A kind whose reports are steady never earns a pause.** Steady means that its slowest report takes at most 18% longer for each unit than its quickest. (With another tolerance it's nine tenths of that, up to a thousandfold.) This is proved only for a task that starts from `Regulator.new`, never calls `suspend` or `relearn`, and has some work and some time in every report.
+- **A refused call changes nothing.** The regulator never panics on arguments that are in range, and `new`, `report`, `suspend` and `resume` never allocate.
+- **In the kernel, only the last step is proved,** which adds up the foreground jobs' times and subtracts one total from the other.
 
-The clock ends after 18,000 years, and a pause that would pass its end stops there.
+Each call's claims are in polite.stet, and regulator/rules.stet spells out those of `report`. The laws about several calls are in proved.stet.
 
 ## What's only tested
-- **The p-values,** against exact binomial sums for every possible count.
-- **Storing a baseline** as JSON or bytes, and reading it back.
-- **The examples above,** on a simulated disk and clock, including that those with a file save it whenever they're canceled or pass a deadline. Each is a file in examples/, and a test checks that it's printed here as it is there.
-- **What pace and scatter are learned,** including that they stay numbers that the next run accepts, and that a drift limit cuts a move to exactly its bound and leaves a smaller one alone. So are an evidence's `observed_pace`, and merging reports that have no work or no time. A plain model that learns for itself has to give the same verdicts and baselines, over generated calls, kinds, policies and restarts. How well the learning copes with noise and contention is tested on fixed seeds, including how much time a task loses when it's alone. With no test time limit, that's typically under 1% with even noise, and under 10% with a long tail, but an unlucky first pace can cost all of `relearn_after`, or more.
-- **That only `relearn()` forgets every kind.** A number forgets just its own kind or panics, and a script checks that a program that passes on `Kind.of`'s result unchecked doesn't compile.
-- **The figures and the remedies** under "Three costly limits".
-- **The simulated kernel's times,** and so that no work is lost and that the time saved is the true difference. A plain model of its queues has to give the same timings, verdicts and final baselines, over generated workloads, including ones with phases and starting baselines. A script also checks every verdict of a simulated day.
-
-A `Policy`'s, a `Job`'s and a `Phase`'s ranges are checked at run time, and a value outside them panics where it's made. So does a kind outside 0 to 3, or negative work.
+- **The p-values** are compared with exact binomial sums, for every possible count.
+- **The pace and scatter that are learned** are compared with a plain model's, over generated calls, kinds, policies and restarts. That covers their staying numbers that the next run accepts, exactly how a drift limit cuts a move, `observed_pace`, and merging reports that have no work or no time.
+- **How well the learning copes with noise** is tested on fixed seeds. With no test time limit, a task that's alone typically loses under 1% of its time with even noise, and under 10% with a long tail.
+- **The kernel's times** are compared with a plain model of its queues, over generated workloads, and a script checks every verdict of a simulated day. So it's only tested that no work is lost, and that the time saved is the true difference.
+- **Baselines** are stored as JSON and as bytes, and read back.
+- **An Int that's given to `relearn`** forgets just its own kind or panics. A script checks that a program that passes on `Kind.of`'s result unchecked doesn't compile.
+- **The examples above** are files in examples/, which a test compares with what's printed here. They're run on a simulated disk and clock, and those with a file have to save it whenever they're stopped.
+- **The figures under "Limits"** come from tests, apart from how often a first pace is unlucky.

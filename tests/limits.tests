@@ -1,5 +1,5 @@
 // The figures and the remedies that README.md gives for the package's limits. Those for quick
-// spells, noise and the drift limit are in the files on those subjects.
+// spells, noise and the drift limit are in the files on those subjects, or in kernel.tests.
 import polite { Decision, PercentPerSecond, Policy, Verdict }
 import polite/kernel { Job, Outcome, Phase, Workload }
 import ./task { Task, baseline_10ms, start }

@@ -116,13 +116,19 @@ fn left_after_relearning(number: Int) -> Baselines? {
   }
 }
 
-test "relearning a number forgets just that kind, or panics if there's no such kind" (drawn: Int) {
+test "relearning an Int forgets just that kind, or panics if there's no such kind" (drawn: Int) {
   number = each(drawn, -1, 0, 1, 2, 3, 4, 7, Int.min_value(), Int.max_value())
   left = left_after_relearning(number)
   expect (left is none) == (number < 0 or number > 3)
   if left is some(baselines) {
     for kind, baseline in baselines { expect (baseline is none) == (kind == number) }
   }
+}
+
+test "the largest i128, which no Int can equal, means every kind" {
+  var task = Task.with_baselines([baseline_10ms; 4])
+  task.regulator.relearn(i128.max_value())
+  expect task.regulator.baselines() == [none, none, none, none]
 }
 
 test "a kind that a check found can be relearned" {
