@@ -92,6 +92,7 @@ fn share_a_future(edit first: Task, edit second: Task, future: [Stint]) -> Proof
 
   var agreed: ProofOnly<Bool> = proof_only(true)
   for stint in future {
+    // The tasks never come to differ in anything but their clocks.
     invariant agreed and first.is_like(second)
 
     first.run(stint.waits.0, stint.running_time)
