@@ -6,7 +6,6 @@
 
 pub module
 
-import ./core/kinds { kind_count }
 import ./core/pace { Learner }
 import ./core/policy
 import ./core/sign_test { Tally }
@@ -29,8 +28,10 @@ pub type Policy = policy.Policy
 pub type Pace = pace.Pace
 pub type Baseline = pace.Baseline
 
+const kind_count = 4
+
 // Each kind of work that a task does, from 0 to 3, has its own pace and its own sign test.
-pub type Kind = kinds.Kind
+pub type Kind = Int where 0 <= it < kind_count
 
 // What `relearn` forgets. It isn't a `Kind?`, or the none that `Kind.of` gives for a bad number
 // would mean every kind. It's wider than an Int so that no bad number means that either.

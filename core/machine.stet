@@ -2,7 +2,11 @@
 // the order they arrive. It runs units of work, and leaves it to the kernel to say when each may
 // start.
 import random
-import ./kinds { Kind }
+
+// This is core/'s one import from above, and it has to stay. A caller's saved types record the
+// module that declares `Kind`, and `Phase` too, so moving either would stop that caller from
+// compiling.
+import ../polite { Kind }
 
 pub type Jitter = Int where 0 <= it <= 100
 
